@@ -1,0 +1,36 @@
+// Places the florets in a head whose radius is 1.
+import math { pi }
+import ./angle { Angle }
+import ./geometry { Point }
+
+pub type FloretCount = Int where it >= 1, "must be at least 1"
+
+// How many times wider a floret is at the rim than at the center. Far outside this range, the
+// florets of a straight ray come too close for an F64 to tell which of them are neighbors.
+pub type Growth = F64 where 0.1 <= it <= 10.0, "must be from 0.1 to 10"
+
+pub data Design { florets: FloretCount, angle: Angle, growth: Growth }
+
+// Returns the radius of the disk that holds the first `count` florets. Each floret's area is the
+// same multiple of the last one's, so the disk's area is a geometric series.
+pub fn Design.radius_around(self, count: F64) -> F64 {
+  part = count / F64(@florets)
+  rate = 2.0 * @growth.ln()
+  if rate == 0.0 { part.sqrt() } else { ((rate * part).expm1() / rate.expm1()).sqrt() }
+}
+
+// Returns the side of a square with the area that this floret adds to the head.
+pub fn Design.width_of(self, floret: Size) -> F64 {
+  inner = @radius_around(F64(floret))
+  outer = @radius_around(F64(floret) + 1.0)
+  (pi * (outer * outer - inner * inner)).sqrt()
+}
+
+// Returns the center of each floret. Floret 0 is the innermost.
+pub fn Design.place_florets(self) -> List<Point> {
+  claim result.size == @florets
+
+  List.filled_by(@florets, floret => {
+    geometry.toward(@angle.direction_after(floret)).times(@radius_around(F64(floret) + 0.5))
+  })
+}

@@ -1,0 +1,21 @@
+import ./helpers { Sample, design }
+
+test "each floret is a quarter turn clockwise from the last, and adds the same area" {
+  centers = design(4, "90", 1.0).place_florets()
+  expected = [(0.0, -0.35355), (0.61237, 0.0), (0.0, 0.79057), (-0.93541, 0.0)]
+  for floret, (x, y) in expected { expect centers[floret].distance(Point { x, y }) < 1e-5 }
+}
+
+test "growth is the width at the rim over the width at the center" {
+  growth = each(0.1, 0.5, 1.0, 1.0000000000000002, 3.0, 10.0)
+  head = design(10_000, "golden", growth)
+  expect (head.width_of(9_999) / head.width_of(0) / growth).is_near(1.0, 1e-3)
+}
+
+test "florets go outward one at a time, and stay inside the rim" (sample: Sample) {
+  var last = 0.0
+  for center in sample.design().place_florets() {
+    expect last < center.length() < 1.0
+    last = center.length()
+  }
+}
