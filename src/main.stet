@@ -1,6 +1,7 @@
 import cli
 import io
 import ./angle { Angle }
+import ./cells
 import ./growth { Design, FloretCount, Growth }
 import ./svg
 
@@ -22,7 +23,8 @@ Options is cli.Cli {
 fn main() -> u8 {
   options = cli.read<Options>("medallion") catch e { return cli.report(e) }
   design = Design { florets: options.florets, angle: options.angle, growth: options.growth }
-  io.save_or_print(options.out?.path(), add => add(svg.picture(design).text())) catch e {
+  picture = svg.picture(cells.find(design.place_florets()))
+  io.save_or_print(options.out?.path(), add => add(picture.text())) catch e {
     return io.report(1, "medallion: {e}")
   }
 
