@@ -33,3 +33,16 @@ test "a design that's out of range is refused" with scenarios {
     expect run_command("-a 3/8").exit_code == 2
   })
 }
+
+test "the report gives each ring's families" with scenarios {
+  with_tool(() => {
+    expect run_command("-n 12 -a 90 --report").stdout == """
+      12 florets, angle 90, growth 1.8
+
+      Ring  Florets  Radius   Dominant  Shares of border
+      1     0-2      0-39%    1 and 2   1 (84%), 2 (16%)
+      2     3-11     39-100%  1 and 4   4 (75%), 1 (16%), 3 (9%)
+
+      """
+  })
+}

@@ -1,0 +1,46 @@
+// Discovers spiral families from the cells alone. If florets i and i + n are neighbors, they're on
+// an arm that goes on through i + 2n, and there's one such arm for each remainder of n.
+import ./polygon { Polygon }
+
+pub type ArmCount = Int where it >= 1
+
+// `share` is this family's part of all the border that was surveyed, from 0 to 1.
+pub data Family { arms: ArmCount, share: F64 }
+
+// Whether one of these florets shares a border with the floret that's `difference` before it.
+pub spec fn is_neighbor_difference(
+  cells: [Polygon],
+  first: Int,
+  end: Int,
+  difference: Int,
+) -> Bool {
+  any floret in first..end {
+    0 <= floret < cells.size and any side in cells[floret].sides {
+      side.neighbor is some(neighbor) and floret - neighbor == difference
+    }
+  }
+}
+
+// Returns the families among the florets `first..end`, strongest first. A border is counted for the
+// later of its two florets, so that the rim, which has no florets beyond it, is like any other
+// ring.
+pub fn survey(cells: [Polygon], first: Size, end: Size) -> List<Family> {
+  require first <= end <= cells.size
+
+  // No spiral count is made up.
+  claim every family in result { is_neighbor_difference(cells, first, end, family.arms) }
+
+  var borders = Map<ArmCount, F64>(), total = 0.0
+  for floret in first..end {
+    for at, side in cells[floret].sides {
+      neighbor = side.neighbor else continue
+      if neighbor >= floret { continue }
+      length = cells[floret].side_length(at)
+      borders.get_or_insert(floret - neighbor, 0.0) += length
+      total += length
+    }
+  }
+
+  found = borders.map((arms, length) => Family { arms, share: length / total })
+  found.sorted_by(family => -family.share)
+}

@@ -1,0 +1,60 @@
+// Divides the head into rings, and decides which spiral families dominate each.
+import ./families { ArmCount, Family }
+import ./growth { Design }
+import ./polygon { Polygon }
+
+// Below this share of a ring's borders, the eye doesn't follow a family. So where the florets lie
+// on rays, only the rays are counted, and not the slivers by which one ray meets the next.
+const least_dominant_share = 0.1
+
+// A ring holds the florets `first..end`. Its families are in order, strongest first.
+pub data Ring { first: Size, end: Size, families: List<Family> }
+
+pub fn find(design: Design, cells: [Polygon]) -> List<Ring> {
+  require cells.size == design.florets
+
+  // Every floret is in exactly one ring.
+  claim result.size > 0 and result[0].first == 0 and result[result.size - 1].end == cells.size
+  claim every ring in result { ring.first < ring.end }
+  claim every at in 1..result.size { result[at].first == result[at - 1].end }
+
+  // A ring's counts come from the neighbors of its own florets.
+  claim every ring in result {
+    every family in ring.families {
+      families.is_neighbor_difference(cells, ring.first, ring.end, family.arms)
+    }
+  }
+
+  var rings = List<Ring>(), first: Size = 0
+  while first < cells.size {
+    end = end_of_ring(design, first)
+    rings.push(Ring { first, end, families: families.survey(cells, first, end) })
+    first = end
+  }
+
+  rings
+}
+
+// A ring is one floret wide. The last also takes what's left, if that's under half a ring.
+fn end_of_ring(design: Design, first: Size) -> Size {
+  require first < design.florets
+  claim first < result <= design.florets
+
+  width = design.width_of(first)
+  outer = design.radius_around(F64(first)) + width
+  if outer + width / 2.0 > 1.0 { return design.florets }
+  var end = first + 1
+  while end < design.florets and design.radius_around(F64(end) + 0.5) < outer { end += 1 }
+  end
+}
+
+// Returns the counts of at most two families, the stronger first.
+pub fn Ring.dominant(self) -> List<ArmCount> {
+  claim every arms in result {
+    any family in @families { family.arms == arms }
+  }
+
+  strongest = @families.first_items(2)
+  if strongest is [leader, second] and second.share < least_dominant_share { return [leader.arms] }
+  strongest.map(family => family.arms)
+}
