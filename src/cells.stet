@@ -25,8 +25,14 @@ pub fn find(centers: [Point]) -> List<Polygon> {
   rim = polygon.around_unit_circle(rim_sides)
   var cells = List.filled(centers.size, Polygon { sides: [] })
   cells.parallel_each((number, edit cell) => {
+    owner = Floret { number, center: centers[number] }
     cell = rim
-    tree.trim(edit cell, Floret { number, center: centers[number] })
+
+    // Close florets go first. A cell that was left open on one side would gain a side for each
+    // floret on the next ray, only to lose them all.
+    close = 2.0 * tree.nearest_distance(owner, F64.infinity())
+    tree.trim_by_close(edit cell, owner, close)
+    tree.trim_by_distant(edit cell, owner, close)
   })
 
   cells
@@ -54,20 +60,57 @@ fn bounds_of(florets: [Floret]) -> Bounds {
   Bounds { low, high }
 }
 
-// Cuts from the owner's cell all that's nearer to another floret in this tree.
-fn Tree.trim(self, edit cell: Polygon, owner: Floret) {
-  if not @bounds.could_cut(cell, owner.center) { return }
+// Returns the distance to the nearest other floret in this tree, or `limit` if that's less.
+fn Tree.nearest_distance(self, owner: Floret, limit: F64) -> F64 {
+  if @bounds.gap_to(owner) >= limit { return limit }
   match @contents {
-    :leaf(florets) => for other in florets {
-      if other.number != owner.number { cell.cut(border(owner, other)) }
+    :leaf(florets) => {
+      var nearest = limit
+      for other in florets {
+        if other.number != owner.number { nearest = min(nearest, owner.gap_to(other)) }
+      }
+
+      nearest
     }
     :halves(first, second) => if first.bounds.gap_to(owner) <= second.bounds.gap_to(owner) {
-      // The nearer half goes first, since it shrinks the cell and so rules out more of the other.
-      first.trim(edit cell, owner)
-      second.trim(edit cell, owner)
+      second.nearest_distance(owner, first.nearest_distance(owner, limit))
     } else {
-      second.trim(edit cell, owner)
-      first.trim(edit cell, owner)
+      first.nearest_distance(owner, second.nearest_distance(owner, limit))
+    }
+  }
+}
+
+// Cuts from the owner's cell all that's nearer to another floret within the distance `close`.
+fn Tree.trim_by_close(self, edit cell: Polygon, owner: Floret, close: F64) {
+  if @bounds.gap_to(owner) > close { return }
+  match @contents {
+    :leaf(florets) => for other in florets {
+      if other.number != owner.number and owner.gap_to(other) <= close {
+        cell.cut(border(owner, other))
+      }
+    }
+    :halves(first, second) => {
+      first.trim_by_close(edit cell, owner, close)
+      second.trim_by_close(edit cell, owner, close)
+    }
+  }
+}
+
+// Does the same for the florets beyond that distance.
+fn Tree.trim_by_distant(self, edit cell: Polygon, owner: Floret, close: F64) {
+  if @bounds.reach_into(cell, owner) < 0.0 { return }
+  match @contents {
+    :leaf(florets) => for other in florets {
+      if owner.gap_to(other) > close { cell.cut(border(owner, other)) }
+    }
+    // The deeper cut goes first, since it rules out most of the other half.
+    :halves(first, second) => if first.bounds.reach_into(cell, owner)
+        >= second.bounds.reach_into(cell, owner) {
+      first.trim_by_distant(edit cell, owner, close)
+      second.trim_by_distant(edit cell, owner, close)
+    } else {
+      second.trim_by_distant(edit cell, owner, close)
+      first.trim_by_distant(edit cell, owner, close)
     }
   }
 }
@@ -81,15 +124,21 @@ fn border(owner: Floret, other: Floret) -> Side {
   }
 }
 
-// A floret cuts a convex cell only if it's nearer than the owner to one of the cell's corners.
-fn Bounds.could_cut(self, cell: Polygon, owner: Point) -> Bool {
-  cell.sides.any(side => {
-    // This compares the two distances without subtracting one large square from another.
-    rival = @nearest_to(side.start).minus(owner)
-    rival.dot(rival) <= 2.0 * rival.dot(side.start.minus(owner))
-  })
+// Returns how deep a floret in these bounds might cut into the cell, which is negative if none can.
+// It cuts only if it's nearer than the owner to one of the cell's corners, so this is the largest
+// difference between those two squared distances.
+fn Bounds.reach_into(self, cell: Polygon, owner: Floret) -> F64 {
+  var reach = -F64.infinity()
+  for side in cell.sides {
+    // This form doesn't subtract one large square from another.
+    rival = @nearest_to(side.start).minus(owner.center)
+    reach = max(reach, 2.0 * rival.dot(side.start.minus(owner.center)) - rival.dot(rival))
+  }
+
+  reach
 }
 
+fn Floret.gap_to(self, other: Floret) -> F64 { @center.distance(other.center) }
 fn Bounds.gap_to(self, floret: Floret) -> F64 { @nearest_to(floret.center).distance(floret.center) }
 
 fn Bounds.nearest_to(self, point: Point) -> Point {

@@ -1,0 +1,12 @@
+#!/bin/sh
+# Runs large heads through the built program, with spirals and with straight rays.
+set -eu
+
+"$PROGRAM" -n 100000 -o head.svg
+test "$(grep -o 'id="floret-[0-9]*"' head.svg | sort -u | wc -l)" = 100000
+test "$(grep -c 'id="floret-' head.svg)" = 100000
+
+"$PROGRAM" -n 100000 -g 1 --report | grep -q -- '-99999 .* 610 and 987 '
+
+# Diagonal rays are the slowest kind to search.
+"$PROGRAM" -n 100000 -a 45 --report | grep -q -- '-99999 .* 8 (100%)'
