@@ -34,7 +34,7 @@ test "a design that's out of range is refused" with scenarios {
   })
 }
 
-test "the report gives each ring's families" with scenarios {
+test "the report gives each ring's families, and the zones" with scenarios {
   with_tool(() => {
     expect run_command("-n 12 -a 90 --report").stdout == """
       12 florets, angle 90, growth 1.8
@@ -42,6 +42,11 @@ test "the report gives each ring's families" with scenarios {
       Ring  Florets  Radius   Dominant  Shares of border
       1     0-2      0-39%    1 and 2   1 (84%), 2 (16%)
       2     3-11     39-100%  1 and 4   4 (75%), 1 (16%), 3 (9%)
+
+      Zone                 Florets  Radius
+      1 and 2              0-2      0-39%
+        2 giving way to 4  0-11     0-100%
+      1 and 4              3-11     39-100%
 
       """
   })

@@ -1,12 +1,14 @@
 // Describes a head's spirals in plain text.
 import unicode
-import ./families { Family }
+import ./families { ArmCount, Family }
 import ./growth { Design }
 import ./rings { Ring }
+import ./zones { Transition }
 
 pub fn describe(design: Design, all_rings: [Ring]) -> Text {
   florets = design.florets.with_noun("floret", "florets")
-  "{florets}, angle {design.angle}, growth {design.growth}\n\n{ring_table(design, all_rings)}"
+  heading = "{florets}, angle {design.angle}, growth {design.growth}\n"
+  [heading, ring_table(design, all_rings), zone_table(design, all_rings)].join("\n")
 }
 
 fn ring_table(design: Design, all_rings: [Ring]) -> Text {
@@ -24,7 +26,32 @@ fn ring_table(design: Design, all_rings: [Ring]) -> Text {
   unicode.format_table(rows, [])
 }
 
-fn counts(arms: [families.ArmCount]) -> Text {
+fn zone_table(design: Design, all_rings: [Ring]) -> Text {
+  var rows: List<List<Text>> = [["Zone", "Florets", "Radius"]]
+  all_zones = zones.find(all_rings)
+  for at, zone in all_zones {
+    if at > 0 {
+      change = zones.transition(all_rings, all_zones[at - 1], zone)
+      rows.push(zone_row(design, "  {transition_text(change)}", change.first, change.end))
+    }
+
+    rows.push(zone_row(design, counts(zone.dominant), zone.first, zone.end))
+  }
+
+  unicode.format_table(rows, [])
+}
+
+fn zone_row(design: Design, name: Str, first: Size, end: Size) -> List<Text> {
+  [name, floret_range(first, end), radius_range(design, first, end)]
+}
+
+fn transition_text(change: Transition) -> Text {
+  if change.leaving.is_empty() { return "{counts(change.arriving)} rising" }
+  if change.arriving.is_empty() { return "{counts(change.leaving)} fading" }
+  "{counts(change.leaving)} giving way to {counts(change.arriving)}"
+}
+
+fn counts(arms: [ArmCount]) -> Text {
   if arms.is_empty() { "none" } else { arms.sorted().map(count => "{count}").join(" and ") }
 }
 

@@ -1,0 +1,63 @@
+import math { pi }
+import ./cells
+import ./families { Family }
+import ./helpers { Sample, design }
+
+// Returns rings of ten florets, in which 8 always leads, with these shares for 5 and for 13.
+fn rings_with(shares: [(F64, F64)]) -> List<Ring> {
+  List.filled_by(shares.size, at => {
+    (five, thirteen) = shares[at]
+    found: List<Family> = [
+      Family { arms: 8, share: 1.0 - five - thirteen },
+      Family { arms: 5, share: five },
+      Family { arms: 13, share: thirteen },
+    ]
+
+    Ring { first: at * 10, end: at * 10 + 10, families: found.sorted_by(family => -family.share) }
+  })
+}
+
+test "a transition lasts while the two counts are close" {
+  all_rings = rings_with([(0.4, 0.1), (0.28, 0.22), (0.26, 0.24), (0.24, 0.26), (0.1, 0.4)])
+  inner = Zone { first: 0, end: 30, dominant: [5, 8] }
+  outer = Zone { first: 30, end: 50, dominant: [8, 13] }
+  expect find(all_rings) == [inner, outer]
+  expect transition(all_rings, inner, outer)
+    == Transition { first: 10, end: 40, leaving: [5], arriving: [13] }
+}
+
+test "a family can fade with no successor" {
+  all_rings = rings_with([(0.3, 0.0), (0.2, 0.0), (0.05, 0.0), (0.0, 0.0)])
+  zones = find(all_rings)
+  expect transition(all_rings, zones[0], zones[1])
+    == Transition { first: 10, end: 30, leaving: [5], arriving: [] }
+}
+
+// The families a, b and a + b are equally strong where the florets pack as regular hexagons. The
+// circumference there is sqrt(a² + ab + b²) steps, which gives the number of florets inside it.
+test "a sunflower's counts give way where its florets pack as regular hexagons" {
+  head = design(5_000, "golden", 1.0)
+  all_rings = rings.find(head, cells.find(head.place_florets()))
+  zones = find(all_rings)
+  for (a, b) in [(13, 21), (21, 34), (34, 55), (55, 89), (89, 144)] {
+    at = zones.find_where(zone => zone.dominant == [a, b]) else panic("{a} and {b} have no zone")
+    change = transition(all_rings, zones[at], zones[at + 1])
+    expect change.leaving == [a] and change.arriving == [a + b]
+    expect F64(change.first)
+      < F64(a * a + a * b + b * b) / (2.0 * pi * 3.0.sqrt())
+      < F64(change.end)
+  }
+}
+
+test "zones cover the head, and a transition straddles each boundary" (sample: Sample) {
+  all_rings = rings.find(sample.design(), cells.find(sample.design().place_florets()))
+  zones = find(all_rings)
+  expect zones[0].first == 0 and zones[zones.size - 1].end == sample.florets
+  for at in 1..zones.size {
+    (inner, outer) = (zones[at - 1], zones[at])
+    change = transition(all_rings, inner, outer)
+    expect inner.first <= change.first < inner.end and outer.first < change.end <= outer.end
+    expect inner.end == outer.first
+    expect change.leaving != change.arriving
+  }
+}
