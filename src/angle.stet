@@ -48,3 +48,14 @@ fn parse_decimal(text: Str) -> (i128, Int)? {
 pub fn Angle.direction_after(self, steps: Size) -> F64 {
   F64(Int(i128(steps) * @numerator % @denominator)) / F64(@denominator)
 }
+
+// Returns the whole number of turns that's nearest to this many steps.
+pub fn Angle.whole_turns_in(self, steps: Size) -> Size {
+  Int((2 * i128(steps) * @numerator + @denominator) / (2 * i128(@denominator)))
+}
+
+// Returns how far this many steps go past that whole number of turns, from -0.5 to 0.5.
+pub fn Angle.slant_after(self, steps: Size) -> F64 {
+  excess = i128(steps) * @numerator - i128(@whole_turns_in(steps)) * @denominator
+  F64(Int(excess)) / F64(@denominator)
+}

@@ -2,7 +2,7 @@
 // an arm that goes on through i + 2n, and there's one such arm for each remainder of n.
 import ./polygon { Polygon }
 
-pub type ArmCount = Int where it >= 1
+pub type ArmCount = Size where it >= 1
 
 // `share` is this family's part of all the border that was surveyed, from 0 to 1.
 pub data Family { arms: ArmCount, share: F64 }

@@ -34,3 +34,12 @@ pub fn Design.place_florets(self) -> List<Point> {
     geometry.toward(@angle.direction_after(floret)).times(@radius_around(F64(floret) + 0.5))
   })
 }
+
+// Returns the distance between florets that are `arms` apart, if the whole head were packed as it
+// is at this floret. Unlike the distance to one real floret, it changes smoothly, even at the
+// center.
+pub fn Design.spacing_along_arm(self, floret: Size, arms: Size) -> F64 {
+  outward = (@radius_around(F64(floret) + 1.0) - @radius_around(F64(floret))) * F64(arms)
+  sideways = 2.0 * pi * @radius_around(F64(floret) + 0.5) * @angle.slant_after(arms)
+  outward.hypot(sideways)
+}

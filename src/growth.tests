@@ -19,3 +19,11 @@ test "florets go outward one at a time, and stay inside the rim" (sample: Sample
     last = center.length()
   }
 }
+
+test "away from the center, the spacing along an arm is the distance between its florets" {
+  head = design(5_000, "golden", 2.0)
+  centers = head.place_florets()
+  half = each(17, 72)
+  distance = centers[3_000 - half].distance(centers[3_000 + half])
+  expect (head.spacing_along_arm(3_000, 2 * half) / distance).is_near(1.0, 1e-3)
+}

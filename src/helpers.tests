@@ -1,3 +1,4 @@
+import colors
 import ./angle { Angle }
 import ./growth { Design, FloretCount, Growth }
 
@@ -22,4 +23,9 @@ pub fn Sample.design(self) -> Design {
   }
 
   design(@florets, angle_text, F64(@growth_tenths) / 10.0)
+}
+
+// Returns this many different colors.
+pub fn grays(count: Size) -> List<colors.Color> {
+  List.filled_by(count, level => colors.rgb(u8(level), u8(level), u8(level)))
 }

@@ -1,36 +1,46 @@
 import cli
+import colors
 import io
 import ./angle { Angle }
 import ./cells
+import ./cycles
 import ./growth { Design, FloretCount, Growth }
+import ./painting
+import ./palette { Palette }
 import ./report
 import ./rings
 import ./svg
 
+const ground = colors.rgb(0x14, 0x1c, 0x33)
+
 // Grows a sunflower head, and draws it as an SVG medallion.
 data Options {
-  florets: FloretCount = 800,   // how many florets to grow
+  florets: FloretCount = 800,  // how many florets to grow
   angle: Angle = angle.golden,  // the turn between florets: golden, lucas, 137.3 or 3/8turn
-  growth: Growth = 1.8,         // how many times wider florets are at the rim, from 0.1 to 10
-  report: Bool,                 // describe the spiral families instead of drawing
-  out: cli.File?,               // save to FILE instead of printing
+  growth: Growth = 1.8,  // how many times wider florets are at the rim, from 0.1 to 10
+  palette: Palette = palette.enamels,  // the colors to make cycles from
+  report: Bool,  // describe the spiral families instead of drawing
+  out: cli.File?,  // save to FILE instead of printing
 }
 
 Options is cli.Cli {
   florets as "-n --florets N",
   angle as "-a --angle ANGLE",
   growth as "-g --growth FACTOR",
+  palette as "-p --palette COLORS",
   out as "-o --out FILE"
 }
 
 fn make_output(options: Options) -> Text {
   design = Design { florets: options.florets, angle: options.angle, growth: options.growth }
   all_cells = cells.find(design.place_florets())
-  if options.report {
-    return report.describe(design, rings.find(design, all_cells))
-  }
+  all_rings = rings.find(design, all_cells)
+  if options.report { return report.describe(design, all_rings) }
+  colorings = painting.leading_families(all_rings).map(arms => {
+    cycles.fit(options.palette.cycle_for(arms), arms, design.angle) else panic("it was made to fit")
+  })
 
-  svg.picture(all_cells).into_text()
+  svg.picture(all_cells, painting.paint(design, colorings, ground)).into_text()
 }
 
 fn main() -> u8 {

@@ -1,12 +1,16 @@
 // Writes the medallion as SVG.
+import colors { Color }
 import markup
+import ./palette
 import ./polygon { Polygon }
 
-pub fn picture(cells: [Polygon]) -> Html {
+pub fn picture(cells: [Polygon], painted: [Color]) -> Html {
   var scales = List<Html>()
   for floret, cell in cells {
     points = cell.sides.map(side => "{side.start.x},{side.start.y}").join(" ")
-    scales.push("<polygon id=\"floret-{floret}\" points=\"{points}\"/>\n")
+    scales.push(
+      "<polygon id=\"floret-{floret}\" points=\"{points}\" fill=\"{palette.hex(painted[floret])}\"/>\n"
+    )
   }
 
   """

@@ -1,0 +1,49 @@
+// Lays a cycle of colors around the arms of one spiral family.
+import colors { Color }
+import ./angle { Angle }
+import ./families { ArmCount }
+
+// The florets of one arm are `arms` apart, and between two of them the head makes `turns` whole
+// turns, give or take the arm's own slant.
+pub type Coloring { pub readonly arms: ArmCount, pub readonly cycle: List<Color>, turns: Size }
+  // A cycle is used on a family only if its length divides the number of arms.
+  claim @cycle.size > 0 and @arms % @cycle.size == 0
+
+pub fn fit(take cycle: List<Color>, arms: ArmCount, turn: Angle) -> Coloring? {
+  claim (result is not none) == ((old cycle).size > 0 and arms % (old cycle).size == 0)
+  claim if result is some(coloring) { coloring.arms == arms and coloring.cycle == old cycle }
+
+  if cycle.is_empty() or arms % cycle.size != 0 { return none }
+  Coloring { arms, cycle, turns: turn.whole_turns_in(arms) }
+}
+
+// Returns the place of a floret's arm, counting clockwise from the arm of floret 0.
+fn Coloring.place_of(self, floret: Size) -> Int {
+  // Each floret is `turns` arms farther round than the last. If that shares a factor with the
+  // number of arms, several arms run along one curve, and they take the places that would be
+  // skipped.
+  remainder = floret % @arms
+  curves = @arms / @arms.gcd(@turns)
+  Int(i128(remainder) * @turns % @arms) + remainder / curves
+}
+
+fn Coloring.color_at(self, place: Size) -> Color { @cycle[place % @cycle.size] }
+
+pub fn Coloring.color_of(self, floret: Size) -> Color {
+  claim @cycle.has(result)
+
+  @color_at(@place_of(floret))
+}
+
+// The next arm always has the next color, even from the last arm to the first.
+pub proof fn has_no_seam(coloring: Coloring, place: Size) {
+  require place < coloring.arms
+  claim coloring.color_at((place + 1) % coloring.arms)
+    == coloring.cycle[(place + 1) % coloring.cycle.size]
+}
+
+// A family gives one color to the whole of an arm.
+pub proof fn arm_has_one_color(coloring: Coloring, floret: Size, other: Size) {
+  require floret % coloring.arms == other % coloring.arms
+  claim coloring.color_of(floret) == coloring.color_of(other)
+}

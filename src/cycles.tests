@@ -1,0 +1,35 @@
+import ./helpers { design, grays }
+
+test "a cycle fits only if its length divides the number of arms" {
+  lengths = List.filled_by(60, n => n).filter(n => fit(grays(n), 55, angle.golden) is not none)
+  expect lengths == [1, 5, 11, 55]
+}
+
+test "each arm has a place of its own" (arms_less_one: u8, turns: u8) {
+  arms = Int(arms_less_one) + 1
+  coloring = Coloring { arms, cycle: grays(1), turns }
+  places = List.filled_by(arms, floret => coloring.place_of(floret))
+  expect places.sorted() == List.filled_by(arms, place => place)
+}
+
+test "the colors go clockwise around the head, in the cycle's order" {
+  (turn, arms, length) = each(
+    ("golden", 55, 5),
+    ("golden", 21, 3),
+    ("golden", 34, 17),
+    ("lucas", 76, 4),
+    ("3/8turn", 8, 4),
+  )
+  head = design(100_000, turn, 1.0)
+  coloring = fit(grays(length), arms, head.angle) else panic("the cycle fits")
+
+  // Slide one floret of each arm along that arm, to where they all cross the same circle.
+  slant = (head.angle.direction_after(arms) + 0.5).floor_mod(1.0) - 0.5
+  clockwise = List.filled_by(arms, floret => floret).sorted_by(floret => {
+    (head.angle.direction_after(floret) - slant * F64(floret) / F64(arms)).floor_mod(1.0)
+  })
+
+  for place, floret in clockwise {
+    expect coloring.color_of(floret) == grays(length)[place % length]
+  }
+}

@@ -1,0 +1,35 @@
+import ./angle
+import ./cells
+import ./helpers { design, grays }
+
+const ground = colors.rgb(1, 2, 3)
+
+fn golden_coloring(arms: ArmCount, length: Size) -> Coloring {
+  cycles.fit(grays(length), arms, angle.golden) else panic("the cycle fits")
+}
+
+test "the families that lead are found from the center outward" {
+  (florets, turn, expected) = each(
+    (800, "golden", "[21, 34, 55]"),
+    (800, "90", "[4]"),
+    (800, "10", "[1, 36]"),
+    (1, "golden", "[]"),
+  )
+  head = design(florets, turn, 1.8)
+  expect "{leading_families(rings.find(head, cells.find(head.place_florets())))}" == expected
+}
+
+test "one family colors the whole head" {
+  coloring = golden_coloring(21, 3)
+  for floret, color in paint(design(300, "golden", 1.0), [coloring], ground) {
+    expect color == coloring.color_of(floret)
+  }
+}
+
+// With no growth, 34 and 55 are equally close where they cross at right angles, near floret 340.
+test "two families each color the part of the head where they're closer" {
+  (inner, outer) = (golden_coloring(34, 2), golden_coloring(55, 5))
+  painted = paint(design(800, "golden", 1.0), [outer, inner], ground)
+  for floret in 0..320 { expect painted[floret] == inner.color_of(floret) }
+  for floret in 380..800 { expect painted[floret] == outer.color_of(floret) }
+}

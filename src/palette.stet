@@ -1,0 +1,64 @@
+// Makes a cycle that fits a family, out of a list of colors.
+import colors { Color }
+import ./families { ArmCount }
+
+pub type Palette { colors: List<Color> } where colors.size > 0
+
+pub const enamels: Palette =
+  Palette.read("#16306b,#0f8b93,#f7edd3,#f0a424,#b8321f") else panic("these are colors")
+
+pub Palette is Shown {
+  fn text(self) -> Text { @colors.map(color => hex(color)).join(",") }
+}
+
+pub Palette is FromText {
+  misfit = "must be opaque colors with commas between them, such as teal,ivory,#b8321f"
+
+  fn read(text: Str) -> Palette? {
+    var list = List<Color>()
+    for word in text.split(',') { list.push(try parse_color(word)) }
+    Palette { colors: list }
+  }
+}
+
+pub fn parse_color(word: Str) -> Color? {
+  color = try colors.parse(word.trim())
+  if color.alpha() == 255 { color } else { none }
+}
+
+pub fn hex(color: Color) -> Text { "#{Int(color.rgba >> 8).hex(6)}" }
+
+// Returns as many of the colors as divide the number of arms. Where no two or more do, as with 13
+// or 89 arms, each arm gets a blend of its own.
+pub fn Palette.cycle_for(self, arms: ArmCount) -> List<Color> {
+  claim result.size > 0 and arms % result.size == 0
+
+  count = @colors.size
+  if arms == 1 or count == 1 { return [@colors[0]] }
+  for length in reverse 2..=count {
+    if arms % length == 0 {
+      // Each family starts at a color of its own, so that two that meet can be told apart.
+      return List.filled_by(length, at => @colors[(arms + at * count / length) % count])
+    }
+  }
+
+  @blends(arms)
+}
+
+// The blends go through the palette a whole number of times, so they meet themselves smoothly.
+fn Palette.blends(self, arms: ArmCount) -> List<Color> {
+  count = @colors.size
+  fewest_arms_per_lap = 4
+  laps = max(1, arms / max(count, fewest_arms_per_lap))
+  List.filled_by(arms, place => {
+    progress = place * laps % arms * count
+    at = progress / arms
+    mix(@colors[at], @colors[(at + 1) % count], F64(progress % arms) / F64(arms))
+  })
+}
+
+// Returns the color that's this part of the way from one to the other, as the eye sees it.
+pub fn mix(from: Color, to: Color, part: F64) -> Color {
+  (a, b) = (from.to_oklab(), to.to_oklab())
+  colors.oklab(a.0 + (b.0 - a.0) * part, a.1 + (b.1 - a.1) * part, a.2 + (b.2 - a.2) * part)
+}
