@@ -47,3 +47,9 @@ pub proof fn arm_has_one_color(coloring: Coloring, floret: Size, other: Size) {
   require floret % coloring.arms == other % coloring.arms
   claim coloring.color_of(floret) == coloring.color_of(other)
 }
+
+// Lists the lengths of the cycles that fit a family.
+pub fn lengths_text(arms: ArmCount) -> Text {
+  lengths = List.filled_by(arms, below => below + 1).filter(length => arms % length == 0)
+  lengths.map(length => "{length}").join(", ")
+}

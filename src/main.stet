@@ -1,14 +1,16 @@
 import cli
 import colors
 import io
+import system
 import ./angle { Angle }
 import ./cells
-import ./cycles
+import ./families
 import ./growth { Design, FloretCount, Growth }
 import ./painting
 import ./palette { Palette }
 import ./report
 import ./rings
+import ./selection { Selection }
 import ./svg
 
 const ground = colors.rgb(0x14, 0x1c, 0x33)
@@ -18,6 +20,7 @@ data Options {
   florets: FloretCount = 800,  // how many florets to grow
   angle: Angle = angle.golden,  // the turn between florets: golden, lucas, 137.3 or 3/8turn
   growth: Growth = 1.8,  // how many times wider florets are at the rim, from 0.1 to 10
+  arms: List<Selection>,  // a family to color, as 55 or 34:teal,ivory (the leading ones by default)
   palette: Palette = palette.enamels,  // the colors to make cycles from
   report: Bool,  // describe the spiral families instead of drawing
   out: cli.File?,  // save to FILE instead of printing
@@ -27,6 +30,7 @@ Options is cli.Cli {
   florets as "-n --florets N",
   angle as "-a --angle ANGLE",
   growth as "-g --growth FACTOR",
+  arms as "--arms COUNT[:COLORS]",
   palette as "-p --palette COLORS",
   out as "-o --out FILE"
 }
@@ -36,16 +40,23 @@ fn make_output(options: Options) -> Text {
   all_cells = cells.find(design.place_florets())
   all_rings = rings.find(design, all_cells)
   if options.report { return report.describe(design, all_rings) }
-  colorings = painting.leading_families(all_rings).map(arms => {
-    cycles.fit(options.palette.cycle_for(arms), arms, design.angle) else panic("it was made to fit")
-  })
+  selections = if options.arms.is_empty() {
+    painting.leading_families(all_rings).map(arms => Selection { arms })
+  } else {
+    options.arms
+  }
 
+  found = families.survey(all_cells, 0, all_cells.size).map(family => family.arms)
+  colorings = selection.colorings(selections, found, options.palette, design.angle)
   svg.picture(all_cells, painting.paint(design, colorings, ground)).into_text()
 }
 
 fn main() -> u8 {
   options = cli.read<Options>("medallion") catch e { return cli.report(e) }
-  output = make_output(options)
+  output = make_output(options) catch refusal {
+    return io.report(2, "medallion: {system.unquoted_line(refusal.message())}")
+  }
+
   io.save_or_print(options.out?.path(), add => add(output)) catch e {
     return io.report(1, "medallion: {e}")
   }

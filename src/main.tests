@@ -4,7 +4,7 @@ import server/scenarios { CommandResult, read_file, run_command }
 fn with_tool(scene: fn()) { scenarios.run(main, autostart: false, scene) }
 
 fn refusal(message: Str) -> CommandResult {
-  CommandResult { exit_code: 2, stderr: "medallion: {message} (see --help)\n" }
+  CommandResult { exit_code: 2, stderr: "medallion: {message}\n" }
 }
 
 test "every floret is in the picture exactly once" with scenarios {
@@ -27,8 +27,8 @@ test "it saves what it would print" with scenarios {
 
 test "a design that's out of range is refused" with scenarios {
   with_tool(() => {
-    expect run_command("-n 0") == refusal("--florets: must be at least 1")
-    expect run_command("-g 0") == refusal("--growth: must be from 0.1 to 10")
+    expect run_command("-n 0") == refusal("--florets: must be at least 1 (see --help)")
+    expect run_command("-g 0") == refusal("--growth: must be from 0.1 to 10 (see --help)")
     expect run_command("-g nan").exit_code == 2
     expect run_command("-a 3/8").exit_code == 2
   })
@@ -49,5 +49,46 @@ test "the report gives each ring's families, and the zones" with scenarios {
       1 and 4              3-11     39-100%
 
       """
+  })
+}
+
+// Returns the color of each floret in a picture, as six hex digits.
+fn floret_colors(picture: Str) -> List<Text> {
+  picture.lines().filter(line => line.contains("id=\"floret-")).map(line => {
+    fill = line.cut_text("fill=\"").1 else panic("a scale has a fill")
+    copy fill.cut('"').0.trim_chars(")").last_bytes(6)
+  })
+}
+
+test "the selected arms get the given colors" with scenarios {
+  with_tool(() => {
+    painted = floret_colors(run_command("-n 100 --arms 21:red,lime,blue").stdout)
+
+    // Each floret is 8 of the 21 arms farther round than the last, so it's two colors on.
+    expect painted
+      == List.filled_by<Text>(100, floret => ["ff0000", "0000ff", "00ff00"][floret % 3])
+  })
+}
+
+test "arms with no colors of their own take the palette's" with scenarios {
+  with_tool(() => {
+    painted = floret_colors(run_command("-n 100 --arms 34 -p black,white").stdout)
+    expect painted == List.filled_by<Text>(100, floret => ["000000", "ffffff"][floret % 2])
+  })
+}
+
+test "a selection that can't be honored is refused, and nothing is saved" with scenarios {
+  with_tool(() => {
+    expect run_command("-n 100 -o a.svg --arms 34:red,lime,blue")
+      == refusal("a cycle of 3 doesn't divide the 34-arm family (lengths that do: 1, 2, 17, 34)")
+    expect run_command("-n 100 -o a.svg -a lucas --arms 21")
+      == refusal("this head has no 21-arm family (see --report)")
+    expect run_command("-n 100 -o a.svg --arms 21 --arms 21:red")
+      == refusal("the 21-arm family is selected twice")
+    for arms in ["0", "x", "21:", "21:red,", "21:transparent", "99999999999999999999"] {
+      expect run_command("-n 100 -o a.svg --arms {arms}").exit_code == 2
+    }
+
+    expect read_file("a.svg") is none
   })
 }

@@ -1,0 +1,71 @@
+// Turns the arms that the jeweler selects into colorings, or says why it can't.
+import colors { Color }
+import ./angle { Angle }
+import ./cycles { Coloring }
+import ./families { ArmCount }
+import ./palette { Palette }
+
+// Without a cycle, the palette supplies one that fits.
+pub data Selection { arms: ArmCount, cycle: List<Color>? = none }
+
+pub Selection is Shown {
+  fn text(self) -> Text {
+    cycle = @cycle else return "{@arms}"
+    "{@arms}:{cycle.map(color => palette.hex(color)).join(",")}"
+  }
+}
+
+pub Selection is FromText {
+  misfit = "must be a number of arms, alone or with opaque colors, such as 55 or 34:teal,ivory"
+
+  fn read(text: Str) -> Selection? {
+    (count, rest) = text.cut(':')
+    arms = try ArmCount.of(try count.to_int())
+    words = rest else return Selection { arms }
+    var cycle = List<Color>()
+    for word in words.split(',') { cycle.push(try palette.parse_color(word)) }
+    Selection { arms, cycle }
+  }
+}
+
+pub type Refusal =
+  | no_such_family(ArmCount)
+  | selected_twice(ArmCount)
+  | cycle_does_not_fit(arms: ArmCount, length: Size)
+
+// `found` has the number of arms of each family in the head.
+pub fn colorings(
+  selections: [Selection],
+  found: [ArmCount],
+  defaults: Palette,
+  turn: Angle,
+) -> List<Coloring> {
+  // Each selection is for a real family, and gets exactly the cycle that was given with it.
+  claim if succeeds {
+    result.size == selections.size and every at, selected in selections {
+      found.has(selected.arms)
+        and result[at].arms == selected.arms
+        and if selected.cycle is some(cycle) { result[at].cycle == cycle }
+    }
+  }
+
+  var made = List<Coloring>()
+  for at, selected in selections {
+    arms = selected.arms
+    if not found.has(arms) { fail Refusal.no_such_family(arms) }
+    if selections[..at].any(other => other.arms == arms) { fail Refusal.selected_twice(arms) }
+    cycle = selected.cycle else defaults.cycle_for(arms)
+    length = cycle.size
+    made.push(cycles.fit(cycle, arms, turn) else fail Refusal.cycle_does_not_fit(arms, length))
+  }
+
+  made
+}
+
+pub fn Refusal.message(self) -> Text {
+  match self {
+    :no_such_family(arms) => "this head has no {arms}-arm family (see --report)"
+    :selected_twice(arms) => "the {arms}-arm family is selected twice"
+    :cycle_does_not_fit(arms, length) => "a cycle of {length} doesn't divide the {arms}-arm family (lengths that do: {cycles.lengths_text(arms)})"
+  }
+}
