@@ -48,7 +48,23 @@ test "the report gives each ring's families, and the zones" with scenarios {
         2 giving way to 4  0-11     0-100%
       1 and 4              3-11     39-100%
 
+      Arms  Going outward  Cycle lengths that fit
+      1     clockwise      1
+      2     straight       1, 2
+      4     straight       1, 2, 4
+
       """
+  })
+}
+
+test "the report says that a sunflower's families wind in turn one way and the other"
+    with scenarios {
+  with_tool(() => {
+    expect run_command("-n 300 --report").stdout.ends_with("""
+      21    clockwise         1, 3, 7, 21
+      34    counterclockwise  1, 2, 17, 34
+
+      """)
   })
 }
 

@@ -1,5 +1,6 @@
 // Describes a head's spirals in plain text.
 import unicode
+import ./cycles
 import ./families { ArmCount, Family }
 import ./growth { Design }
 import ./rings { Ring }
@@ -8,7 +9,12 @@ import ./zones { Transition }
 pub fn describe(design: Design, all_rings: [Ring]) -> Text {
   florets = design.florets.with_noun("floret", "florets")
   heading = "{florets}, angle {design.angle}, growth {design.growth}\n"
-  [heading, ring_table(design, all_rings), zone_table(design, all_rings)].join("\n")
+  tables = [
+    ring_table(design, all_rings),
+    zone_table(design, all_rings),
+    family_table(design, all_rings),
+  ]
+  "{heading}\n{tables.join("\n")}"
 }
 
 fn ring_table(design: Design, all_rings: [Ring]) -> Text {
@@ -49,6 +55,23 @@ fn transition_text(change: Transition) -> Text {
   if change.leaving.is_empty() { return "{counts(change.arriving)} rising" }
   if change.arriving.is_empty() { return "{counts(change.leaving)} fading" }
   "{counts(change.leaving)} giving way to {counts(change.arriving)}"
+}
+
+fn family_table(design: Design, all_rings: [Ring]) -> Text {
+  var dominant = all_rings.flat_map(ring => ring.dominant()).sorted()
+  dominant.dedup()
+  var rows: List<List<Text>> = [["Arms", "Going outward", "Cycle lengths that fit"]]
+  for arms in dominant {
+    rows.push(["{arms}", hand(design.angle.slant_after(arms)), cycles.lengths_text(arms)])
+  }
+
+  unicode.format_table(rows, [])
+}
+
+// An arm that goes half a turn at each step crosses the center, and so turns neither way.
+fn hand(slant: F64) -> Str {
+  if slant == 0.0 or slant == -0.5 { return "straight" }
+  if slant > 0.0 { "clockwise" } else { "counterclockwise" }
 }
 
 fn counts(arms: [ArmCount]) -> Text {
