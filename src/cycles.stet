@@ -3,19 +3,25 @@ import colors { Color }
 import ./angle { Angle }
 import ./families { ArmCount }
 
+// A none is a gap, which leaves that arm to the other families.
+pub type Cycle = List<Color?>
+
 // The florets of one arm are `arms` apart, and between two of them the head makes `turns` whole
 // turns, give or take the arm's own slant.
-pub type Coloring { pub readonly arms: ArmCount, pub readonly cycle: List<Color>, turns: Size }
+pub type Coloring { pub readonly arms: ArmCount, pub readonly cycle: Cycle, turns: Size }
   // A cycle is used on a family only if its length divides the number of arms.
   claim @cycle.size > 0 and @arms % @cycle.size == 0
 
-pub fn fit(take cycle: List<Color>, arms: ArmCount, turn: Angle) -> Coloring? {
+pub fn fit(take cycle: Cycle, arms: ArmCount, turn: Angle) -> Coloring? {
   claim (result is not none) == ((old cycle).size > 0 and arms % (old cycle).size == 0)
   claim if result is some(coloring) { coloring.arms == arms and coloring.cycle == old cycle }
 
   if cycle.is_empty() or arms % cycle.size != 0 { return none }
   Coloring { arms, cycle, turns: turn.whole_turns_in(arms) }
 }
+
+// A cycle with gaps makes ribbons, which lie across the other families.
+pub fn Coloring.is_ribbons(self) -> Bool { @cycle.has(none) }
 
 // Returns the place of a floret's arm, counting clockwise from the arm of floret 0.
 fn Coloring.place_of(self, floret: Size) -> Int {
@@ -27,9 +33,9 @@ fn Coloring.place_of(self, floret: Size) -> Int {
   Int(i128(remainder) * @turns % @arms) + remainder / curves
 }
 
-fn Coloring.color_at(self, place: Size) -> Color { @cycle[place % @cycle.size] }
+fn Coloring.color_at(self, place: Size) -> Color? { @cycle[place % @cycle.size] }
 
-pub fn Coloring.color_of(self, floret: Size) -> Color {
+pub fn Coloring.color_of(self, floret: Size) -> Color? {
   claim @cycle.has(result)
 
   @color_at(@place_of(floret))

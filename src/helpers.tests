@@ -26,6 +26,6 @@ pub fn Sample.design(self) -> Design {
 }
 
 // Returns this many different colors.
-pub fn grays(count: Size) -> List<colors.Color> {
+pub fn grays(count: Size) -> List<colors.Color?> {
   List.filled_by(count, level => colors.rgb(u8(level), u8(level), u8(level)))
 }

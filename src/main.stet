@@ -17,13 +17,14 @@ const ground = colors.rgb(0x14, 0x1c, 0x33)
 
 // Grows a sunflower head, and draws it as an SVG medallion.
 data Options {
-  florets: FloretCount = 800,  // how many florets to grow
+  florets: FloretCount = 800,   // how many florets to grow
   angle: Angle = angle.golden,  // the turn between florets: golden, lucas, 137.3 or 3/8turn
-  growth: Growth = 1.8,  // how many times wider florets are at the rim, from 0.1 to 10
-  arms: List<Selection>,  // a family to color, as 55 or 34:teal,ivory (the leading ones by default)
+  growth: Growth = 1.8,         // how many times wider florets are at the rim, from 0.1 to 10
+  // a family to color, such as 55, 34:teal,ivory or 21:red,-,- (may be repeated)
+  arms: List<Selection>,
   palette: Palette = palette.enamels,  // the colors to make cycles from
-  report: Bool,  // describe the spiral families instead of drawing
-  out: cli.File?,  // save to FILE instead of printing
+  report: Bool,                        // describe the spiral families instead of drawing
+  out: cli.File?,                      // save to FILE instead of printing
 }
 
 Options is cli.Cli {
@@ -48,7 +49,7 @@ fn make_output(options: Options) -> Text {
 
   found = families.survey(all_cells, 0, all_cells.size).map(family => family.arms)
   colorings = selection.colorings(selections, found, options.palette, design.angle)
-  svg.picture(all_cells, painting.paint(design, colorings, ground)).into_text()
+  svg.picture(all_cells, painting.paint(design, all_cells, colorings, ground)).into_text()
 }
 
 fn main() -> u8 {

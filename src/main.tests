@@ -97,6 +97,8 @@ test "a selection that can't be honored is refused, and nothing is saved" with s
   with_tool(() => {
     expect run_command("-n 100 -o a.svg --arms 34:red,lime,blue")
       == refusal("a cycle of 3 doesn't divide the 34-arm family (lengths that do: 1, 2, 17, 34)")
+    expect run_command("-n 100 -o a.svg --arms 21:red,-")
+      == refusal("a cycle of 2 doesn't divide the 21-arm family (lengths that do: 1, 3, 7, 21)")
     expect run_command("-n 100 -o a.svg -a lucas --arms 21")
       == refusal("this head has no 21-arm family (see --report)")
     expect run_command("-n 100 -o a.svg --arms 21 --arms 21:red")

@@ -3,6 +3,7 @@ import colors { Color }
 import ./cycles { Coloring }
 import ./families { ArmCount }
 import ./growth { Design }
+import ./polygon { Polygon }
 import ./rings { Ring }
 
 // Returns the families to color when none is selected, from the center outward: each that leads in
@@ -24,15 +25,45 @@ pub fn leading_families(all_rings: [Ring]) -> List<ArmCount> {
   chosen
 }
 
-// Returns each floret's color. Of the families that cross there, the one whose arm is packed most
-// closely wins, since that's the one that the eye follows.
-pub fn paint(design: Design, colorings: [Coloring], ground: Color) -> List<Color> {
-  claim result.size == design.florets
+// Returns each floret's color, which is `ground` where no family gives it one.
+pub fn paint(
+  design: Design,
+  cells: [Polygon],
+  colorings: [Coloring],
+  ground: Color,
+) -> List<Color> {
+  claim result.size == cells.size
 
-  List.filled_by(design.florets, floret => color_of(floret, design, colorings) else ground)
+  List.filled_by(
+    cells.size,
+    floret => color_of(floret, cells[floret], design, colorings) else ground,
+  )
 }
 
-fn color_of(floret: Size, design: Design, colorings: [Coloring]) -> Color? {
-  closest = try colorings.min_by(coloring => design.spacing_along_arm(floret, coloring.arms))
-  closest.color_of(floret)
+// Ribbons lie on top. After that, the family whose arm is packed most closely wins, since that's
+// the one that the eye follows.
+fn color_of(floret: Size, cell: Polygon, design: Design, colorings: [Coloring]) -> Color? {
+  // A floret's color is that of its own arm, in one of the families.
+  claim if result is not none {
+    any coloring in colorings { coloring.color_of(floret) == result }
+  }
+
+  var color: Color? = none, best = (true, F64.infinity())
+  for coloring in colorings {
+    offered = coloring.color_of(floret) else continue
+
+    // A ribbon ends where its florets stop touching, or it would break up into stray dots.
+    if coloring.is_ribbons() and not touches_own_arm(floret, cell, coloring.arms) { continue }
+    rank = (not coloring.is_ribbons(), design.spacing_along_arm(floret, coloring.arms))
+    if rank < best {
+      color = offered
+      best = rank
+    }
+  }
+
+  color
+}
+
+fn touches_own_arm(floret: Size, cell: Polygon, arms: ArmCount) -> Bool {
+  cell.sides.any(side => side.neighbor is some(other) and (other - floret).abs() == arms)
 }

@@ -8,6 +8,11 @@ fn golden_coloring(arms: ArmCount, length: Size) -> Coloring {
   cycles.fit(grays(length), arms, angle.golden) else panic("the cycle fits")
 }
 
+fn paint_sunflower(colorings: [Coloring]) -> List<Color> {
+  head = design(800, "golden", 1.0)
+  paint(head, cells.find(head.place_florets()), colorings, ground)
+}
+
 test "the families that lead are found from the center outward" {
   (florets, turn, expected) = each(
     (800, "golden", "[21, 34, 55]"),
@@ -21,15 +26,28 @@ test "the families that lead are found from the center outward" {
 
 test "one family colors the whole head" {
   coloring = golden_coloring(21, 3)
-  for floret, color in paint(design(300, "golden", 1.0), [coloring], ground) {
-    expect color == coloring.color_of(floret)
-  }
+  for floret, color in paint_sunflower([coloring]) { expect color == coloring.color_of(floret) }
 }
 
 // With no growth, 34 and 55 are equally close where they cross at right angles, near floret 340.
 test "two families each color the part of the head where they're closer" {
   (inner, outer) = (golden_coloring(34, 2), golden_coloring(55, 5))
-  painted = paint(design(800, "golden", 1.0), [outer, inner], ground)
+  painted = paint_sunflower([outer, inner])
   for floret in 0..320 { expect painted[floret] == inner.color_of(floret) }
   for floret in 380..800 { expect painted[floret] == outer.color_of(floret) }
+}
+
+// The 55 family's florets touch from about floret 100 outward, and 34 is closer until floret 340.
+test "ribbons lie across another family, and end where their florets stop touching" {
+  red = colors.rgb(255, 0, 0)
+  ribbons = cycles.fit([red, none, none, none, none], 55, angle.golden) else panic("it fits")
+  field = golden_coloring(34, 2)
+  alone = paint_sunflower([ribbons])
+  crossed = paint_sunflower(each([ribbons, field], [field, ribbons]))
+  for floret in 0..800 {
+    if 80 <= floret < 130 { continue }
+    is_ribbon = floret >= 130 and floret % 5 == 0
+    expect alone[floret] == if is_ribbon { red } else { ground }
+    expect crossed[floret] == if is_ribbon { red } else { field.color_of(floret) }
+  }
 }

@@ -1,5 +1,6 @@
 // Makes a cycle that fits a family, out of a list of colors.
 import colors { Color }
+import ./cycles { Cycle }
 import ./families { ArmCount }
 
 pub type Palette { colors: List<Color> } where colors.size > 0
@@ -30,7 +31,7 @@ pub fn hex(color: Color) -> Text { "#{Int(color.rgba >> 8).hex(6)}" }
 
 // Returns as many of the colors as divide the number of arms. Where no two or more do, as with 13
 // or 89 arms, each arm gets a blend of its own.
-pub fn Palette.cycle_for(self, arms: ArmCount) -> List<Color> {
+pub fn Palette.cycle_for(self, arms: ArmCount) -> Cycle {
   claim result.size > 0 and arms % result.size == 0
 
   count = @colors.size
@@ -46,7 +47,7 @@ pub fn Palette.cycle_for(self, arms: ArmCount) -> List<Color> {
 }
 
 // The blends go through the palette a whole number of times, so they meet themselves smoothly.
-fn Palette.blends(self, arms: ArmCount) -> List<Color> {
+fn Palette.blends(self, arms: ArmCount) -> Cycle {
   count = @colors.size
   fewest_arms_per_lap = 4
   laps = max(1, arms / max(count, fewest_arms_per_lap))

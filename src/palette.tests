@@ -5,14 +5,14 @@ test "a palette is read from names and hex digits" {
 
 test "a family gets as many of the palette's own colors as fit" {
   (arms, length) = each((1, 1), (8, 4), (21, 3), (34, 2), (55, 5), (144, 4))
-  cycle = enamels.cycle_for(arms)
+  cycle = enamels.cycle_for(arms).map(entry => entry else panic("it has no gaps"))
   expect Set.of(cycle.map(color => color.rgba)).size == length and cycle.size == length
   expect cycle.all(color => enamels.colors.has(color))
 }
 
 test "a prime number of arms gets blends, with no larger step where they meet" {
   two = Palette.read("black,white") else panic("these are colors")
-  cycle = two.cycle_for(13).map(color => color.to_oklab().0)
+  cycle = two.cycle_for(13).filter_map(entry => entry?.to_oklab()).map(lab => lab.0)
   expect cycle.size == 13
 
   // Three laps of black to white and back take six units of lightness.

@@ -1,29 +1,34 @@
 // Turns the arms that the jeweler selects into colorings, or says why it can't.
-import colors { Color }
 import ./angle { Angle }
-import ./cycles { Coloring }
+import ./cycles { Coloring, Cycle }
 import ./families { ArmCount }
 import ./palette { Palette }
 
+const gap = "-"
+
 // Without a cycle, the palette supplies one that fits.
-pub data Selection { arms: ArmCount, cycle: List<Color>? = none }
+pub data Selection { arms: ArmCount, cycle: Cycle? = none }
 
 pub Selection is Shown {
   fn text(self) -> Text {
     cycle = @cycle else return "{@arms}"
-    "{@arms}:{cycle.map(color => palette.hex(color)).join(",")}"
+    "{@arms}:{cycle.map(entry => entry.map(color => palette.hex(color)) else gap).join(",")}"
   }
 }
 
 pub Selection is FromText {
-  misfit = "must be a number of arms, alone or with opaque colors, such as 55 or 34:teal,ivory"
+  misfit =
+    "must be a number of arms, alone or with opaque colors and gaps, such as 55 or 21:teal,ivory,-"
 
   fn read(text: Str) -> Selection? {
     (count, rest) = text.cut(':')
     arms = try ArmCount.of(try count.to_int())
     words = rest else return Selection { arms }
-    var cycle = List<Color>()
-    for word in words.split(',') { cycle.push(try palette.parse_color(word)) }
+    var cycle: Cycle = []
+    for word in words.split(',') {
+      cycle.push(if word.trim() == gap { none } else { try palette.parse_color(word) })
+    }
+
     Selection { arms, cycle }
   }
 }
