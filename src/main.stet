@@ -10,6 +10,7 @@ import ./painting
 import ./palette { Palette }
 import ./report
 import ./rings
+import ./scales
 import ./selection { Selection }
 import ./svg
 
@@ -49,7 +50,8 @@ fn make_output(options: Options) -> Text {
 
   found = families.survey(all_cells, 0, all_cells.size).map(family => family.arms)
   colorings = selection.colorings(selections, found, options.palette, design.angle)
-  svg.picture(all_cells, painting.paint(design, all_cells, colorings, ground)).into_text()
+  painted = painting.paint(design, all_cells, colorings, ground)
+  svg.picture(scales.fit(all_cells, painted)).xml()
 }
 
 fn main() -> u8 {

@@ -43,6 +43,22 @@ pub fn Polygon.area(self) -> F64 {
   total
 }
 
+pub fn Polygon.perimeter(self) -> F64 {
+  var total = 0.0
+  for at in 0..@sides.size { total += @side_length(at) }
+  total
+}
+
+// Returns the part that's at least this far from every side.
+pub fn Polygon.inset(self, distance: F64) -> Polygon {
+  var inner = self
+  for side in @sides {
+    inner.cut(Side { ..side, start: side.start.minus(side.normal.times(distance)) })
+  }
+
+  inner
+}
+
 // Removes all that's beyond the line of `edge`, which becomes a side if it crosses the polygon.
 pub fn Polygon.cut(edit self, edge: Side) {
   if @sides.all(side => edge.height_of(side.start) <= 0.0) { return }
