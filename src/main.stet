@@ -14,18 +14,22 @@ import ./scales
 import ./selection { Selection }
 import ./svg
 
-const ground = colors.rgb(0x14, 0x1c, 0x33)
+type Opaque = colors.Color where it.alpha() == 255, "must be opaque"
 
 // Grows a sunflower head, and draws it as an SVG medallion.
 data Options {
   florets: FloretCount = 800,   // how many florets to grow
   angle: Angle = angle.golden,  // the turn between florets: golden, lucas, 137.3 or 3/8turn
   growth: Growth = 1.8,         // how many times wider florets are at the rim, from 0.1 to 10
-  // a family to color, such as 55, 34:teal,ivory or 21:red,-,- (may be repeated)
+  // a family to color, such as 55, 34:teal,ivory or 21:red,-,-
   arms: List<Selection>,
-  palette: Palette = palette.enamels,  // the colors to make cycles from
-  report: Bool,                        // describe the spiral families instead of drawing
-  out: cli.File?,                      // save to FILE instead of printing
+  palette: Palette = palette.enamels,             // the colors to make cycles from
+  ground: Opaque = colors.rgb(0x14, 0x1c, 0x33),  // the color of scales that no arm colors
+  // the color of the bezel, and of the bed under the scales
+  metal: Opaque = colors.rgb(0xc9, 0xa0, 0x4a),
+  diameter: svg.Millimeters?,  // the medallion's real width, bezel and all
+  report: Bool,                // describe the spiral families instead of drawing
+  out: cli.File?,              // save to FILE instead of printing
 }
 
 Options is cli.Cli {
@@ -34,6 +38,9 @@ Options is cli.Cli {
   growth as "-g --growth FACTOR",
   arms as "--arms COUNT[:COLORS]",
   palette as "-p --palette COLORS",
+  ground as "--ground COLOR",
+  metal as "--metal COLOR",
+  diameter as "--diameter MM",
   out as "-o --out FILE"
 }
 
@@ -50,8 +57,9 @@ fn make_output(options: Options) -> Text {
 
   found = families.survey(all_cells, 0, all_cells.size).map(family => family.arms)
   colorings = selection.colorings(selections, found, options.palette, design.angle)
-  painted = painting.paint(design, all_cells, colorings, ground)
-  svg.picture(scales.fit(all_cells, painted)).xml()
+  painted = painting.paint(design, all_cells, colorings, options.ground)
+  mount = svg.Mount { metal: options.metal, diameter: options.diameter }
+  svg.picture(scales.fit(all_cells, painted), mount).xml()
 }
 
 fn main() -> u8 {

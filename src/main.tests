@@ -110,3 +110,17 @@ test "a selection that can't be honored is refused, and nothing is saved" with s
     expect read_file("a.svg") is none
   })
 }
+
+test "the mount has the given metal and size, and each enamel that's used is defined"
+    with scenarios {
+  with_tool(() => {
+    picture =
+      run_command("-n 60 --arms 21:red,-,- --ground navy --metal silver --diameter 42.5").stdout
+    expect picture.contains("width=\"42.5mm\" height=\"42.5mm\"") and picture.contains("#c0c0c0")
+    expect Set.of(floret_colors(picture)).keys().sorted() == ["000080", "ff0000"]
+    for color in floret_colors(picture) { expect picture.count("id=\"enamel-{color}\"") == 1 }
+    for option in ["--diameter 0", "--diameter inf", "--metal transparent", "--ground tael"] {
+      expect run_command(option).exit_code == 2
+    }
+  })
+}

@@ -6,7 +6,7 @@ import ./families { ArmCount }
 pub type Palette { colors: List<Color> } where colors.size > 0
 
 pub const enamels: Palette =
-  Palette.read("#16306b,#0f8b93,#f7edd3,#f0a424,#b8321f") else panic("these are colors")
+  Palette.read("#b8321f,#f0a424,#f7edd3,#0f8b93,#16306b") else panic("these are colors")
 
 pub Palette is Shown {
   fn text(self) -> Text { @colors.map(color => hex(color)).join(",") }

@@ -1,4 +1,4 @@
-// Fits a rounded scale into each cell, leaving a wall of metal around it.
+// Fits a rounded scale into each cell, leaving a margin around it.
 import colors { Color }
 import ./polygon { Polygon }
 

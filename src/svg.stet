@@ -6,17 +6,71 @@ import ./palette
 import ./scales { Scale }
 
 const head_radius = 1000.0
+const white = colors.rgb(255, 255, 255)
+const black = colors.rgb(0, 0, 0)
 
-pub fn picture(all_scales: [Scale]) -> Html {
+pub type Millimeters = F64 where 0.0 < it <= F64.max_value(), "must be more than 0"
+
+// What holds the scales. With no diameter, the picture fills the window that shows it.
+pub data Mount { metal: Color, diameter: Millimeters? }
+
+// The beads on the bezel are one dashed line, so that none can be mistaken for a floret. There are
+// 150 of them.
+pub fn picture(all_scales: [Scale], mount: Mount) -> Html {
+  size: Text = if mount.diameter is some(diameter) {
+    "{diameter.without_exponent()}mm"
+  } else {
+    "100%"
+  }
+
+  metal = palette.hex(mount.metal)
+  shine = palette.hex(palette.mix(mount.metal, white, 0.6))
+  shade = palette.hex(palette.mix(mount.metal, black, 0.25))
+  recess = palette.hex(palette.mix(mount.metal, black, 0.45))
   """
-    <svg xmlns="http://www.w3.org/2000/svg" viewBox="-1100 -1100 2200 2200">
-    <circle r="1020" fill="#b08a3c"/>
+    <svg xmlns="http://www.w3.org/2000/svg" width="{size}" height="{size}" viewBox="-1090 -1090 2180 2180">
+    <defs>
+    <linearGradient id="metal" x1="0" y1="0" x2="1" y2="1">
+    <stop offset="0.15" stop-color="{shine}"/><stop offset="0.5" stop-color="{metal}"/><stop offset="0.9" stop-color="{shade}"/>
+    </linearGradient>
+    {enamels(all_scales)}</defs>
+    <g id="mount">
+    <circle r="1090" fill="url(#metal)"/>
+    <circle r="1006" fill="{recess}"/>
+    <g fill="none" stroke-linecap="round">
+    <circle r="1046" stroke="{recess}" stroke-width="52"/>
+    <circle r="1046" stroke="url(#metal)" stroke-width="41" stroke-dasharray="0 43.8147"/>
+    <circle r="1046" cx="-6" cy="-6" stroke="{shine}" stroke-width="13" stroke-dasharray="0 43.8147"/>
+    </g>
+    </g>
     <g id="scales">
     {scale_elements(all_scales)}</g>
     </svg>
 
     """
 }
+
+// Returns a gradient for each color in use, which makes a scale look domed and lit from the top
+// left.
+fn enamels(all_scales: [Scale]) -> List<Html> {
+  var gradients = List<Html>(), seen = Set<u32>()
+  for Scale { color, .. } in all_scales {
+    if seen.has(color.rgba) { continue }
+    seen.add(color.rgba)
+    light = palette.hex(palette.mix(color, white, 0.3))
+    dark = palette.hex(palette.mix(color, black, 0.2))
+    gradients.push("""
+      <radialGradient id="{enamel_id(color)}" cx="0.42" cy="0.4" r="0.68" fx="0.33" fy="0.3">
+      <stop offset="0" stop-color="{light}"/><stop offset="0.45" stop-color="{palette.hex(color)}"/><stop offset="1" stop-color="{dark}"/>
+      </radialGradient>
+
+      """)
+  }
+
+  gradients
+}
+
+fn enamel_id(color: Color) -> Text { "enamel-{palette.hex(color).trim_prefix("#")}" }
 
 fn scale_elements(all_scales: [Scale]) -> List<Html> {
   claim result.size == all_scales.size
@@ -25,8 +79,8 @@ fn scale_elements(all_scales: [Scale]) -> List<Html> {
 }
 
 fn scale_element(scale: Scale) -> Html {
-  fill = palette.hex(scale.color)
-  "<path id=\"floret-{scale.floret}\" fill=\"{fill}\" d=\"{outline(scale)}\"/>\n"
+  id = enamel_id(scale.color)
+  "<path id=\"floret-{scale.floret}\" fill=\"url(#{id})\" d=\"{outline(scale)}\"/>\n"
 }
 
 // Goes along each side of the core, moved outward, and then round the corner to the next.
