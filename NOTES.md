@@ -6,6 +6,9 @@
 - SPEC.md doesn't say what "dominate" means. Here it's the length of border that a family's
   neighbors share, and not the number of pairs, since a floret has as many barely touching
   neighbors as close ones.
+- SPEC.md gives no range for the change in size. It's limited to a factor of 10 either way, since
+  far beyond that, florets on a straight ray come too close for floating point to find their
+  neighbors. Within it, that may still happen with several million florets on rays.
 
 ## Rules that must always hold
 1. Every floret appears exactly once in the picture.
@@ -17,3 +20,29 @@
    seam where the cycle meets itself.
 6. A family gives one color to the whole of an arm, and its colors follow each other around the head
    in the order that I gave.
+
+## Other rules
+- Florets are numbered from 0 at the center. Floret 0 is straight above the center, and a positive
+  angle turns clockwise. Degrees may have up to 16 decimal places, and are used exactly.
+- Each floret adds the same multiple of the last one's area to the head.
+- A floret's cell is the part of the medallion that's nearest to it. Florets whose cells would only
+  meet beyond the rim aren't neighbors.
+- A ring is one floret wide, and the last takes up to half a ring more. A border counts in the ring
+  of its later floret.
+- A ring's dominant families are its two strongest. The second counts only if it has a tenth of the
+  ring's border.
+- One count gives way to another in the ring on each side of the change, and beyond those while the
+  weaker has over three quarters of the stronger one's border.
+- With no `--arms`, the families that lead in two rings or more are colored, and so is the one that
+  leads at the rim. Where a one-arm family leads, the second dominant family stands in, if there is
+  one.
+- A family can be selected if any two neighbors have that index difference, even if it never
+  dominates. Selecting any other, or one twice, is refused.
+- A cycle starts on floret 0's arm and goes clockwise. Its gaps count toward its length.
+- A cycle from the palette has as many of its colors as divide the number of arms. If no two or more
+  do, as with 13 or 89 arms, each arm gets its own blend of them.
+- A family with no gaps colors its arms even where their florets don't touch, if no other selected
+  family is closer. Ribbons stop there. A scale that no family colors gets `--ground`.
+- `--report` ignores the options for colors, including `--arms`.
+- A bad option or a refused selection exits with 2 and writes nothing. Output that can't be saved
+  exits with 1. There's no limit on the floret count but memory.
