@@ -25,8 +25,10 @@
 - Florets are numbered from 0 at the center. Floret 0 is straight above the center, and a positive
   angle turns clockwise. Degrees may have up to 16 decimal places, and are used exactly.
 - Each floret adds the same multiple of the last one's area to the head.
-- A floret's cell is the part of the medallion that's nearest to it. Florets whose cells would only
-  meet beyond the rim aren't neighbors.
+- A floret's cell is the part of the medallion that's nearest to it. The rim is a regular polygon of
+  240 sides around the head. Florets whose cells would only meet beyond it aren't neighbors.
+- Nor are florets whose cells only meet at a corner. A border that's shorter than a ten-billionth of
+  the head's radius counts as a corner.
 - A ring is one floret wide, and the last takes up to half a ring more. A border counts in the ring
   of its later floret.
 - A ring's dominant families are its two strongest. The second counts only if it has a tenth of the

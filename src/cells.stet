@@ -10,6 +10,10 @@ import ./polygon { Polygon, Side }
 const rim_sides = 240
 const florets_per_leaf = 8
 
+// Where four cells meet at one corner, rounding can leave a side between two that are opposite
+// each other. This is far longer than such a side, and far shorter than a floret is wide.
+const shortest_border = 1e-10
+
 data Floret { number: Size, center: Point }
 data Bounds { low: Point, high: Point }
 data Tree { bounds: Bounds, contents: Contents }
@@ -19,6 +23,9 @@ type Contents = leaf(List<Floret>) | halves(Box<Tree>, Box<Tree>)
 pub fn find(centers: [Point]) -> List<Polygon> {
   // Every floret gets one cell.
   claim result.size == centers.size
+
+  // A border with no length doesn't make two florets neighbors.
+  claim every cell in result { has_only_real_borders(cell) }
 
   var florets = List.filled_by(centers.size, number => Floret { number, center: centers[number] })
   tree = build_tree(edit florets)
@@ -33,9 +40,23 @@ pub fn find(centers: [Point]) -> List<Polygon> {
     close = 2.0 * tree.nearest_distance(owner, F64.infinity())
     tree.trim_by_close(edit cell, owner, close)
     tree.trim_by_distant(edit cell, owner, close)
+    forget_corner_neighbors(edit cell)
   })
 
   cells
+}
+
+spec fn has_only_real_borders(cell: Polygon) -> Bool {
+  every at, side in cell.sides { side.neighbor is none or cell.side_length(at) > 0.0 }
+}
+
+fn forget_corner_neighbors(edit cell: Polygon) {
+  claim has_only_real_borders(cell)
+
+  for at in 0..cell.sides.size {
+    is_border = cell.side_length(at) >= shortest_border
+    if not is_border { cell.sides[at].neighbor = none }
+  }
 }
 
 fn build_tree(edit florets: [Floret]) -> Tree {

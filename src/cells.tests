@@ -1,49 +1,77 @@
 import ./helpers { Sample, design }
 
-// A slow model. Returns the length of the line between two florets that's inside the circle of
-// radius 1, and is nearer to those two than to any other.
+// A slow model. Returns the length of the line between two florets that's inside the rim, and is
+// nearer to those two than to any other.
 fn model_border(centers: [Point], a: Size, b: Size) -> F64 {
   middle = centers[a].plus(centers[b]).times(0.5)
   step = centers[b].minus(centers[a])
   along = Point { x: -step.y, y: step.x }.times(1.0 / step.length())
-  offset = middle.dot(along)
-  half_chord = (1.0 - middle.dot(middle) + offset * offset).sqrt()
-  var low = -offset - half_chord, high = -offset + half_chord
+  var span = Span { low: -2.0, high: 2.0 }
   for other, center in centers {
     if other == a or other == b { continue }
-    slope = 2.0 * along.dot(center.minus(centers[a]))
     room = center.distance(middle).powi(2) - centers[a].distance(middle).powi(2)
-    if slope > 0.0 { high = min(high, room / slope) }
-    if slope < 0.0 { low = max(low, room / slope) }
-    if slope == 0.0 and room < 0.0 { return 0.0 }
-    if high <= low { return 0.0 }
+    span.limit(2.0 * along.dot(center.minus(centers[a])), room)
+    if span.high <= span.low { return 0.0 }
   }
 
-  high - low
+  for side in 0..240 {
+    outward = geometry.toward((F64(side) + 0.5) / 240.0)
+    span.limit(along.dot(outward), 1.0 - middle.dot(outward))
+  }
+
+  max(span.high - span.low, 0.0)
 }
 
-// Returns the length of a cell's border with this floret that's inside the circle of radius 1.
-fn found_border(cell: Polygon, neighbor: Size) -> F64 {
-  at = cell.sides.find_where(side => side.neighbor == neighbor) else return 0.0
-  side = cell.sides[at]
-  along = Point { x: -side.normal.y, y: side.normal.x }
-  half_chord = max(1.0 - side.start.dot(side.normal).powi(2), 0.0).sqrt()
-  low = max(side.start.dot(along), -half_chord)
-  max(min(cell.side_after(at).start.dot(along), half_chord) - low, 0.0)
+// The positions on a line from `low` to `high`.
+data Span { low: F64, high: F64 }
+
+// Keeps the positions where `slope * position <= room`.
+fn Span.limit(edit self, slope: F64, room: F64) {
+  if slope > 0.0 { @high = min(@high, room / slope) }
+  if slope < 0.0 { @low = max(@low, room / slope) }
+  if slope == 0.0 and room < 0.0 { @high = @low }
 }
 
 fn neighbors(cell: Polygon) -> List<Size> { cell.sides.filter_map(side => side.neighbor).sorted() }
 
+// A cell has to record each real border once, at its real length, and no other neighbor.
+fn expect_model_borders(centers: [Point], floret: Size, cell: Polygon) {
+  recorded = neighbors(cell)
+  expect recorded.all(other => other != floret and other < centers.size)
+  expect Set.of(recorded).size == recorded.size
+  for other in 0..centers.size {
+    if other == floret { continue }
+    length = model_border(centers, floret, other)
+    if cell.sides.find_where(side => side.neighbor == other) is some(at) {
+      expect length > 1e-11
+      expect cell.side_length(at).is_near(length, 1e-8)
+    } else {
+      expect length < 1e-9
+    }
+  }
+}
+
 test "every pair of florets has the border that a slow model gives it" (sample: Sample) {
   set_time_limit(120s)
   centers = sample.design().place_florets()
-  for a, cell in find(centers) {
-    for b in 0..centers.size {
-      if a != b {
-        expect found_border(cell, b).is_near(model_border(centers, a, b), 1e-8)
-      }
-    }
-  }
+  for floret, cell in find(centers) { expect_model_borders(centers, floret, cell) }
+}
+
+// At each of these growths, one border has just shrunk to a point.
+test "florets whose cells only meet at a corner aren't neighbors" {
+  (head, floret, other) =
+    each((design(8, "1", 0.5045562015310171), 7, 2), (design(12, "179", 0.5596708887014644), 11, 1))
+  centers = head.place_florets()
+  cells = find(centers)
+  expect not neighbors(cells[floret]).has(other) and not neighbors(cells[other]).has(floret)
+  for number, cell in cells { expect_model_borders(centers, number, cell) }
+}
+
+test "in a square grid, florets on a diagonal aren't neighbors" {
+  centers = List.filled_by(25, at => Point { x: F64(at % 5 - 2), y: F64(at / 5 - 2) }.times(0.25))
+  cells = find(centers)
+  expect neighbors(cells[12]) == [7, 11, 13, 17]
+  for floret, cell in cells { expect_model_borders(centers, floret, cell) }
 }
 
 test "the cells hold their florets, and add up to the whole medallion" (sample: Sample) {

@@ -4,7 +4,7 @@ import ./geometry { Point }
 
 // A side runs clockwise from `start` to the next side's start. It keeps its own outward `normal`,
 // of length 1, since a very short side's ends are too close to give a direction. `neighbor` is the
-// floret on its other side, and is none at the rim.
+// floret on its other side, and is none at the rim, or if the side is really just a corner.
 pub data Side { start: Point, normal: Point, neighbor: Size? }
 pub data Polygon { sides: List<Side> }
 
