@@ -1,14 +1,16 @@
 import ./helpers { Sample, design }
 
 // A slow model. Returns the length of the line between two florets that's inside the rim, and is
-// nearer to those two than to any other.
-fn model_border(centers: [Point], a: Size, b: Size) -> F64 {
+// nearer to those two than to any other. `rivals` has every floret, and is quickest with the ones
+// nearest to `a` first.
+fn model_border(centers: [Point], rivals: [Size], a: Size, b: Size) -> F64 {
   middle = centers[a].plus(centers[b]).times(0.5)
   step = centers[b].minus(centers[a])
   along = Point { x: -step.y, y: step.x }.times(1.0 / step.length())
   var span = Span { low: -2.0, high: 2.0 }
-  for other, center in centers {
+  for other in rivals {
     if other == a or other == b { continue }
+    center = centers[other]
     room = center.distance(middle).powi(2) - centers[a].distance(middle).powi(2)
     span.limit(2.0 * along.dot(center.minus(centers[a])), room)
     if span.high <= span.low { return 0.0 }
@@ -39,9 +41,11 @@ fn expect_model_borders(centers: [Point], floret: Size, cell: Polygon) {
   recorded = neighbors(cell)
   expect recorded.all(other => other != floret and other < centers.size)
   expect Set.of(recorded).size == recorded.size
+  distances = centers.map(center => center.distance(centers[floret]))
+  rivals = List.filled_by<Size>(centers.size, other => other).sorted_by(other => distances[other])
   for other in 0..centers.size {
     if other == floret { continue }
-    length = model_border(centers, floret, other)
+    length = model_border(centers, rivals, floret, other)
     if cell.sides.find_where(side => side.neighbor == other) is some(at) {
       expect length > 1e-11
       expect cell.side_length(at).is_near(length, 1e-8)
@@ -55,6 +59,27 @@ test "every pair of florets has the border that a slow model gives it" (sample: 
   set_time_limit(120s)
   centers = sample.design().place_florets()
   for floret, cell in find(centers) { expect_model_borders(centers, floret, cell) }
+}
+
+test "the default head, and others of its size, have the model's borders" {
+  set_time_limit(120s)
+  (turn, growth) = each(("golden", 1.8), ("lucas", 0.1), ("137.3", 10.0), ("3/8turn", 1.8))
+  centers = design(800, turn, growth).place_florets()
+  for floret, cell in find(centers) { expect_model_borders(centers, floret, cell) }
+}
+
+test "in a large head, neighbors are mutual, and some from center to rim match the model" {
+  set_time_limit(120s)
+  (count, turn) = each((20_000, "golden"), (5_000, "1"), (3_000, "2/7turn"))
+  centers = design(count, turn, 1.8).place_florets()
+  cells = find(centers)
+  for floret, cell in cells {
+    if floret < 4 or floret % (count / 20 + 1) == 0 or floret >= count - 4 {
+      expect_model_borders(centers, floret, cell)
+    }
+
+    for other in neighbors(cell) { expect neighbors(cells[other]).has(floret) }
+  }
 }
 
 // At each of these growths, one border has just shrunk to a point.
