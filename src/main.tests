@@ -1,10 +1,17 @@
 // These tests run the real main on a simulated machine.
 import server/scenarios { CommandResult, read_file, run_command }
+import ./helpers { Sample, design }
+import ./viewer
 
 fn with_tool(scene: fn()) { scenarios.run(main, autostart: false, scene) }
 
 fn refusal(message: Str) -> CommandResult {
   CommandResult { exit_code: 2, stderr: "medallion: {message}\n" }
+}
+
+fn options_for(head: Design) -> Options {
+  Design { florets, angle, growth } = head
+  Options { florets, angle, growth, arms: [], diameter: none, report: false, out: none }
 }
 
 test "every floret is in the picture exactly once" with scenarios {
@@ -15,6 +22,44 @@ test "every floret is in the picture exactly once" with scenarios {
     expect picture.count("id=\"floret-") == count
     for floret in 0..count { expect picture.count("id=\"floret-{floret}\"") == 1 }
   })
+}
+
+// Checks that the picture has one shape for each floret, which fills most of that floret's cell and
+// keeps inside it. The cells don't overlap, so neither do the shapes.
+fn expect_fitted_shapes(picture: Str, head: Design) {
+  view = viewer.read(picture)
+  bed = view.disks.min() else panic("the scales have a bed")
+  expect view.disks.all(radius => radius <= view.reach)
+  expect view.shapes.size == head.florets
+  for floret, cell in cells.find(head.place_florets()) {
+    shape = view.shapes[floret]
+    expect shape.id == "floret-{floret}"
+    drawn = viewer.trace_path(shape.path)
+    expect drawn.all(point => point.length() < bed)
+    points = drawn.map(point => point.times(1.0 / 1000.0))
+    expect points.all(point => cell.sides.all(wall => wall.height_of(point) < 0.0))
+
+    // The worst cell is a tapering sliver. Its thin end is too narrow for the round corners, which
+    // leaves a scale with 53% of it.
+    expect viewer.area_inside(points) > 0.5 * cell.area()
+  }
+}
+
+test "each floret is drawn as a shape that fits its own cell" (sample: Sample) {
+  set_time_limit(120s)
+  head = sample.design()
+  expect_fitted_shapes(make_output(options_for(head)), head)
+}
+
+test "the shapes fit in the default picture, and in slivers" with scenarios {
+  set_time_limit(120s)
+  (arguments, head) = each(
+    ("", design(800, "golden", 1.8)),
+    ("-n 10 -a 0.01 -g 0.1", design(10, "0.01", 0.1)),
+    ("-n 500 -a 0 -g 0.1", design(500, "0", 0.1)),
+    ("-n 500 -a 45 -g 10", design(500, "45", 10.0)),
+  )
+  with_tool(() => expect_fitted_shapes(run_command(arguments).stdout, head))
 }
 
 test "it saves what it would print" with scenarios {
@@ -70,10 +115,7 @@ test "the report says that a sunflower's families wind in turn one way and the o
 
 // Returns the color of each floret in a picture, as six hex digits.
 fn floret_colors(picture: Str) -> List<Text> {
-  picture.lines().filter(line => line.contains("id=\"floret-")).map(line => {
-    fill = line.cut_text("fill=\"").1 else panic("a scale has a fill")
-    copy fill.cut('"').0.trim_chars(")").last_bytes(6)
-  })
+  viewer.read(picture).shapes.map(shape => copy shape.color)
 }
 
 test "the selected arms get the given colors" with scenarios {

@@ -5,6 +5,7 @@ set -eu
 "$PROGRAM" -n 100000 -o head.svg
 test "$(grep -o 'id="floret-[0-9]*"' head.svg | sort -u | wc -l)" = 100000
 test "$(grep -c 'id="floret-' head.svg)" = 100000
+test "$(grep -c ' d="M[-0-9. ]*A.*L.*L.*Z"' head.svg)" = 100000
 
 "$PROGRAM" -n 100000 -g 1 --report | grep -q -- '-99999 .* 610 and 987 '
 

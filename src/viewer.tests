@@ -1,0 +1,131 @@
+// Reads a finished picture as a viewer would, by the SVG standard and with none of svg.stet's code.
+// It panics at whatever it can't draw, so that nothing can hide or move a scale unnoticed.
+import html
+import math { tau }
+import ./geometry { Point }
+
+const steps_per_arc = 6
+
+// `color` is six hex digits, from the middle of the gradient that fills it.
+pub data Shape { id: Text, color: Text, path: Text }
+
+// `reach` is how far the view goes from the origin, and `disks` has the radii of the filled
+// circles that lie under the shapes.
+pub data View { reach: F64, disks: List<F64>, shapes: List<Shape> }
+
+pub fn read(picture: Str) -> View {
+  var view = View { reach: 0.0, disks: [], shapes: [] }
+  var open = List<html.Tag>(), fills = Map<Text, Text>()
+  for token in html.tokens(picture) {
+    match token {
+      :start(tag) => {
+        if tag.name != "path" and not view.shapes.is_empty() { panic("it covers the scales") }
+        match tag.name {
+          "svg" => view.reach = reach_of(tag)
+          "circle" => if tag.get("fill") is not none {
+            view.disks.push(number(attribute(tag, "r")))
+          }
+          "stop" => if attribute(tag, "offset") == "0.45" {
+            fill = "url(#{attribute(open[open.size - 1], "id")})"
+            fills[fill] = attribute(tag, "stop-color").trim_prefix("#")
+          }
+          "path" => view.shapes.push(shape_of(tag, open, fills))
+          "defs" | "g" | "lineargradient" | "radialgradient" => {}
+          else => panic("an unknown element")
+        }
+
+        if not tag.is_self_closing { open.push(tag) }
+      }
+      :end(name) => if open.pop()?.name != name { panic("the tags don't match") }
+      :text(_) | :comment(_) => {}
+    }
+  }
+
+  if not open.is_empty() { panic("an element isn't closed") }
+  view
+}
+
+fn reach_of(root: html.Tag) -> F64 {
+  if attribute(root, "xmlns") != "http://www.w3.org/2000/svg" { panic("it isn't SVG") }
+  [x, y, width, height] = numbers(attribute(root, "viewbox")) else panic("a view is four numbers")
+  min(min(-x, -y), min(x + width, y + height))
+}
+
+fn shape_of(tag: html.Tag, parents: [html.Tag], fills: Map<Text, Text>) -> Shape {
+  expect parents.map(parent => summary(parent)) == ["svg height viewbox width xmlns", "g id"]
+  expect summary(tag) == "path d fill id"
+  color = fills.get(attribute(tag, "fill")) else panic("the fill isn't defined")
+  Shape { id: attribute(tag, "id"), color, path: attribute(tag, "d") }
+}
+
+// Returns an element's name, and those of its attributes.
+fn summary(tag: html.Tag) -> Text {
+  "{tag.name} {tag.attributes.map(((name, _)) => copy name).sorted().join(" ")}"
+}
+
+fn attribute(tag: html.Tag, name: Str) -> Text { tag.get(name) else panic("it has no {name}") }
+fn number(word: Str) -> F64 { word.to_float() else panic("{word} isn't a number") }
+fn numbers(text: Str) -> List<F64> { text.words().map(word => number(word)) }
+
+// Returns points all along one closed path, with several on each arc.
+pub fn trace_path(path: Str) -> List<Point> {
+  expect path.starts_with("M") and path.count("M") == 1
+  expect path.ends_with("Z") and path.count("Z") == 1
+  var points = List<Point>()
+  for command in path.trim_suffix("Z").replace("L", ";L").replace("A", ";A").split(';') {
+    match (command[0], numbers(command[1..])) {
+      ('M' | 'L', [x, y]) => points.push(Point { x, y })
+      ('A', [radius, other_radius, _, large, sweep, x, y]) => {
+        expect radius > 0.0 and other_radius == radius
+        expect [large, sweep].all(flag => flag == 0.0 or flag == 1.0)
+        from = points[points.size - 1]
+        points.append(trace_arc(from, Point { x, y }, radius, large == 1.0, sweep == 1.0))
+      }
+      else => panic("{command} isn't a command")
+    }
+  }
+
+  points
+}
+
+fn trace_arc(
+  from: Point,
+  to: Point,
+  radius: F64,
+  is_large: Bool,
+  is_clockwise: Bool,
+) -> List<Point> {
+  if from == to { return [to] }
+
+  // A radius that's too short to join the ends is stretched until it does.
+  half = to.minus(from).times(0.5)
+  rise = max(radius * radius - half.dot(half), 0.0).sqrt()
+  right = Point { x: -half.y, y: half.x }.times(1.0 / half.length())
+  center = from.plus(half).plus(right.times(if is_large == is_clockwise { -rise } else { rise }))
+  small_turn = 2.0 * half.length().atan2(rise)
+  turn = if is_large { tau - small_turn } else { small_turn }
+  spoke = from.minus(center)
+  List.filled_by(steps_per_arc, step => {
+    by = F64(step + 1) / F64(steps_per_arc) * if is_clockwise { turn } else { -turn }
+    center.plus(spoke.times(by.cos())).plus(Point { x: -spoke.y, y: spoke.x }.times(by.sin()))
+  })
+}
+
+// Returns the area inside these points, which is negative if they go counterclockwise.
+pub fn area_inside(points: [Point]) -> F64 {
+  var total = 0.0
+  for at in 1..points.size {
+    (a, b) = (points[at - 1].minus(points[0]), points[at].minus(points[0]))
+    total += (a.x * b.y - a.y * b.x) / 2.0
+  }
+
+  total
+}
+
+test "an arc's flags choose among the four ways to join its ends" {
+  (flags, x, y) =
+    each(("0 1", 7.07, -7.07), ("0 0", 2.93, -2.93), ("1 1", 17.07, -17.07), ("1 0", -7.07, 7.07))
+  points = trace_path("M0 -10A10 10 0 {flags} 10 0Z")
+  expect points[steps_per_arc / 2].distance(Point { x, y }) < 0.01
+  expect points[steps_per_arc].distance(Point { x: 10.0, y: 0.0 }) < 1e-9
+}
