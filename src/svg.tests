@@ -1,5 +1,7 @@
 import ./cells
 import ./helpers { Sample }
+import ./polygon { Polygon }
+import ./viewer
 
 // Returns the point that each of a path's commands ends at, in a head of radius 1.
 fn points_of(path: Str) -> List<Point> {
@@ -21,4 +23,41 @@ test "as it's written, each outline stays inside its cell and the rim" (sample: 
       expect all_cells[scale.floret].sides.all(wall => wall.height_of(point) < -scale.margin / 2.0)
     }
   }
+}
+
+fn distance_to_outline(core: Polygon, point: Point) -> F64 {
+  var nearest = F64.infinity()
+  for at, side in core.sides {
+    step = core.side_after(at).start.minus(side.start)
+    along = if step.length() == 0.0 {
+      0.0
+    } else {
+      point.minus(side.start).dot(step) / step.dot(step)
+    }
+
+    nearest = min(nearest, point.distance(side.start.plus(step.times(along.clamp(0.0, 1.0)))))
+  }
+
+  nearest
+}
+
+// An arc of nearly half a circle is the least exact, since a small error in its ends moves its
+// center a long way.
+test "all along its arcs, an outline keeps the same distance from its core" (sample: Sample) {
+  set_time_limit(120s)
+  all_cells = cells.find(sample.design().place_florets())
+  for scale in scales.fit(all_cells, List.filled(all_cells.size, colors.rgb(0, 0, 0))) {
+    for point in viewer.trace_path(outline(scale)) {
+      distance = distance_to_outline(scale.core, point.times(1.0 / head_radius))
+      expect distance.is_near(scale.rounding, 0.8 * scale.margin)
+    }
+  }
+}
+
+test "a square core is drawn as four quarter circles" {
+  core = polygon.around_unit_circle(4).inset(0.5)
+  scale = Scale { floret: 0, core, rounding: 0.1, margin: 0.05, color: black }
+  expect outline(scale)
+    == "M778 -71A100 100 0 0 1 778 71L71 778A100 100 0 0 1 -71 778"
+      + "L-778 71A100 100 0 0 1 -778 -71L-71 -778A100 100 0 0 1 71 -778Z"
 }
