@@ -113,6 +113,25 @@ test "the report says that a sunflower's families wind in turn one way and the o
   })
 }
 
+test "the report names a family that fades or rises alone, and a head that has none"
+    with scenarios {
+  (arguments, line) = each(
+    ("-n 40 -a 180", "  1 fading  0-10     0-41%"),
+    ("-n 40 -a 180", "1     straight       1"),
+    ("-n 100 -a 10", "  36 rising  26-64    40-72%"),
+    ("-n 1", "none  0-0      0-100%"),
+  )
+  with_tool(() => {
+    expect run_command("{arguments} --report").stdout.lines().has(line)
+  })
+}
+
+test "the report ignores the options for colors" with scenarios {
+  with_tool(() => {
+    expect run_command("-n 30 --report --arms 999:red,lime") == run_command("-n 30 --report")
+  })
+}
+
 // Returns the color of each floret in a picture, as six hex digits.
 fn floret_colors(picture: Str) -> List<Text> {
   viewer.read(picture).shapes.map(shape => copy shape.color)

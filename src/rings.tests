@@ -47,3 +47,54 @@ test "a ring has all its florets' index differences, strongest first" (sample: S
     }
   }
 }
+
+test "a family's share is its part of the border between a ring's florets and earlier ones" (
+  sample: Sample,
+) {
+  all_cells = cells.find(sample.design().place_florets())
+  for ring in find(sample.design(), all_cells) {
+    // This measures each border from the other side, in the earlier floret's cell.
+    var borders = List<(Int, F64)>()
+    for earlier, cell in all_cells {
+      for at, side in cell.sides {
+        later = side.neighbor else continue
+        if later > earlier and ring.first <= later < ring.end {
+          borders.push((later - earlier, cell.side_length(at)))
+        }
+      }
+    }
+
+    total = borders.sum(border => border.1)
+    for family in ring.families {
+      own = borders.filter(border => border.0 == family.arms).sum(border => border.1)
+      expect family.share.is_near(own / total, 1e-8)
+    }
+  }
+}
+
+test "the second family dominates only with a tenth of the border, and the third never does" {
+  (shares, expected) = each(
+    ([0.81, 0.1, 0.09], "[8, 5]"),
+    ([0.82, 0.0999, 0.0801], "[8]"),
+    ([0.34, 0.33, 0.33], "[8, 5]"),
+    ([0.09, 0.08, 0.07], "[8]"),
+  )
+  found = List.filled_by(3, at => Family { arms: [8, 5, 13][at], share: shares[at] })
+  expect "{Ring { first: 0, end: 10, families: found }.dominant()}" == expected
+}
+
+test "a ring is one floret wide, and the last takes up to half a ring more" (sample: Sample) {
+  head = sample.design()
+  centers = head.place_florets()
+  for ring in rings_of(head) {
+    inner = head.radius_around(F64(ring.first))
+    width = head.width_of(ring.first)
+    if ring.end == head.florets {
+      // With two florets and much growth, one width can hold both centers and be far from the rim.
+      expect 1.0 - inner < 1.5 * width or centers[ring.end - 1].length() < inner + width
+    } else {
+      expect centers[ring.end - 1].length() < inner + width <= centers[ring.end].length()
+      expect 1.0 - inner >= 1.5 * width
+    }
+  }
+}

@@ -26,6 +26,38 @@ test "a transition lasts while the two counts are close" {
     == Transition { first: 10, end: 40, leaving: [5], arriving: [13] }
 }
 
+test "a ring is contested only while the weaker count has over three quarters of the stronger" {
+  // These shares are exact in floating point, and 0.1875 is three quarters of 0.25.
+  (five_falls, end) = each((0.1875, 40), (0.1876, 50))
+  (thirteen_rises, first) = each((0.1875, 20), (0.1876, 10))
+  all_rings = rings_with([
+    (0.4, 0.1),
+    (0.25, thirteen_rises),
+    (0.26, 0.24),
+    (0.24, 0.26),
+    (five_falls, 0.25),
+    (0.1, 0.4),
+  ])
+  [inner, outer] = find(all_rings) else panic("there are two zones")
+  expect transition(all_rings, inner, outer)
+    == Transition { first, end, leaving: [5], arriving: [13] }
+}
+
+test "a transition stops at the first ring that isn't contested" {
+  all_rings =
+    rings_with([(0.26, 0.24), (0.4, 0.1), (0.4, 0.1), (0.1, 0.4), (0.1, 0.4), (0.24, 0.26)])
+  [inner, outer] = find(all_rings) else panic("there are two zones")
+  expect transition(all_rings, inner, outer)
+    == Transition { first: 20, end: 40, leaving: [5], arriving: [13] }
+}
+
+test "a transition keeps to its own two zones, though the rings beyond are contested" {
+  all_rings = rings_with([(0.24, 0.26), (0.26, 0.24), (0.24, 0.26), (0.26, 0.24)])
+  [_, inner, outer, _] = find(all_rings) else panic("there are four zones")
+  expect transition(all_rings, inner, outer)
+    == Transition { first: 10, end: 30, leaving: [5], arriving: [13] }
+}
+
 test "a family can fade with no successor" {
   all_rings = rings_with([(0.3, 0.0), (0.2, 0.0), (0.05, 0.0), (0.0, 0.0)])
   zones = find(all_rings)
