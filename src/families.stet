@@ -21,6 +21,23 @@ pub spec fn is_neighbor_difference(
   }
 }
 
+// Whether there's a family for each border between one of these florets and an earlier one.
+pub spec fn has_every_difference(cells: [Polygon], first: Int, end: Int, found: [Family]) -> Bool {
+  every floret in first..end {
+    0 <= floret < cells.size and every side in cells[floret].sides {
+      if side.neighbor is some(neighbor) and neighbor < floret {
+        any family in found { family.arms == floret - neighbor }
+      }
+    }
+  }
+}
+
+pub spec fn is_each_listed_once(found: [Family]) -> Bool {
+  every at, family in found {
+    every other in 0..at { found[other].arms != family.arms }
+  }
+}
+
 // Returns the families among the florets `first..end`, strongest first. A border is counted for the
 // later of its two florets, so that the rim, which has no florets beyond it, is like any other
 // ring.
@@ -29,6 +46,10 @@ pub fn survey(cells: [Polygon], first: Size, end: Size) -> List<Family> {
 
   // No spiral count is made up.
   claim every family in result { is_neighbor_difference(cells, first, end, family.arms) }
+
+  // None is left out, and none is listed twice.
+  claim has_every_difference(cells, first, end, result)
+  claim is_each_listed_once(result)
 
   var borders = Map<ArmCount, F64>(), total = 0.0
   for floret in first..end {

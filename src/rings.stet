@@ -25,6 +25,12 @@ pub fn find(design: Design, cells: [Polygon]) -> List<Ring> {
     }
   }
 
+  // A ring has every one of those counts, once.
+  claim every ring in result {
+    families.has_every_difference(cells, ring.first, ring.end, ring.families)
+      and families.is_each_listed_once(ring.families)
+  }
+
   var rings = List<Ring>(), first: Size = 0
   while first < cells.size {
     end = end_of_ring(design, first)
@@ -53,6 +59,10 @@ pub fn Ring.dominant(self) -> List<ArmCount> {
   claim every arms in result {
     any family in @families { family.arms == arms }
   }
+
+  // They're the first in the ring's order, and a ring that has any family has a dominant one.
+  claim min(@families.size, 1) <= result.size <= min(@families.size, 2)
+  claim every at, arms in result { arms == @families[at].arms }
 
   strongest = @families.first_items(2)
   if strongest is [leader, second] and second.share < least_dominant_share { return [leader.arms] }

@@ -14,6 +14,18 @@ pub data Zone { first: Size, end: Size, dominant: List<ArmCount> }
 pub data Transition { first: Size, end: Size, leaving: List<ArmCount>, arriving: List<ArmCount> }
 
 pub fn find(all_rings: [Ring]) -> List<Zone> {
+  // A zone's counts are the dominant ones of the ring that it starts with.
+  claim every zone in result {
+    any ring in all_rings {
+      ring.first == zone.first and zone.dominant == ring.dominant().sorted()
+    }
+  }
+
+  // No ring's dominant counts are left out.
+  claim every ring in all_rings {
+    any zone in result { zone.dominant == ring.dominant().sorted() }
+  }
+
   var zones = List<Zone>()
   for ring in all_rings {
     dominant = ring.dominant().sorted()
@@ -30,6 +42,12 @@ pub fn find(all_rings: [Ring]) -> List<Zone> {
 // A transition has the ring on each side of the boundary between two consecutive zones, and goes on
 // through those zones for as long as the rings are contested.
 pub fn transition(all_rings: [Ring], inner: Zone, outer: Zone) -> Transition {
+  // The counts that give way and that take over are just those in which the zones differ.
+  claim every arms: ArmCount {
+    result.leaving.has(arms) == (inner.dominant.has(arms) and not outer.dominant.has(arms))
+      and result.arriving.has(arms) == (outer.dominant.has(arms) and not inner.dominant.has(arms))
+  }
+
   leaving = inner.dominant.filter(arms => not outer.dominant.has(arms))
   arriving = outer.dominant.filter(arms => not inner.dominant.has(arms))
   var first = inner.end, end = outer.first
