@@ -45,6 +45,16 @@ Options is cli.Cli {
 }
 
 fn make_output(options: Options) -> Text {
+  // Only the jeweler's own selections can be refused, and never the ones that are made for her.
+  claim if options.report or options.arms.is_empty() { succeeds }
+
+  // No picture is made from a cycle that doesn't divide its arms.
+  claim if succeeds and not options.report {
+    every selected in options.arms {
+      if selected.cycle is some(cycle) { cycle.size > 0 and selected.arms % cycle.size == 0 }
+    }
+  }
+
   design = Design { florets: options.florets, angle: options.angle, growth: options.growth }
   all_cells = cells.find(design.place_florets())
   all_rings = rings.find(design, all_cells)

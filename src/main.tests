@@ -1,4 +1,5 @@
 // These tests run the real main on a simulated machine.
+import sim
 import server/scenarios { CommandResult, read_file, run_command }
 import ./helpers { Sample, design }
 import ./viewer
@@ -152,6 +153,23 @@ test "arms with no colors of their own take the palette's" with scenarios {
     painted = floret_colors(run_command("-n 100 --arms 34 -p black,white").stdout)
     expect painted == List.filled_by<Text>(100, floret => ["000000", "ffffff"][floret % 2])
   })
+}
+
+test "a family can be selected just when two neighbors have its index difference" (sample: Sample) {
+  set_time_limit(120s)
+  head = sample.design()
+  var differences = Set<Int>()
+  for floret, cell in cells.find(head.place_florets()) {
+    differences.extend(cell.sides.filter_map(side => side.neighbor.map(other => floret - other)))
+  }
+
+  arms = 1 + Sim.below(head.florets)
+  options = Options { ..options_for(head), arms: [Selection { arms }] }
+  if differences.has(arms) {
+    expect make_output(options) succeeds
+  } else {
+    expect make_output(options) fails :no_such_family(_)
+  }
 }
 
 test "a selection that can't be honored is refused, and nothing is saved" with scenarios {

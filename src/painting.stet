@@ -10,6 +10,16 @@ import ./rings { Ring }
 // two rings or more, and the one that leads at the rim. A family of one arm gives just one color,
 // so the next stands in for it if there is one.
 pub fn leading_families(all_rings: [Ring]) -> List<ArmCount> {
+  // Each is dominant in some ring, and is chosen once.
+  claim every arms in result {
+    any ring in all_rings { ring.dominant().has(arms) }
+  }
+
+  claim every at, arms in result { not result[..at].has(arms) }
+
+  // If the head has any family, one is chosen.
+  claim if all_rings.any(ring => ring.families.size > 0) { result.size > 0 }
+
   leaders = all_rings.filter_map(ring => {
     dominant = ring.dominant()
     if dominant is [1, second] { second } else { dominant.first() }

@@ -34,6 +34,9 @@ pub fn hex(color: Color) -> Text { "#{Int(color.rgba >> 8).hex(6)}" }
 pub fn Palette.cycle_for(self, arms: ArmCount) -> Cycle {
   claim result.size > 0 and arms % result.size == 0
 
+  // It leaves no arm without a color.
+  claim not result.has(none)
+
   count = @colors.size
   if arms == 1 or count == 1 { return [@colors[0]] }
   for length in reverse 2..=count {

@@ -38,6 +38,17 @@ pub type Refusal =
   | selected_twice(ArmCount)
   | cycle_does_not_fit(arms: ArmCount, length: Size)
 
+// Whether the selection at this position is for a real family that no earlier one has taken, and
+// any cycle that comes with it fits.
+pub spec fn is_valid(selections: [Selection], at: Int, found: [ArmCount]) -> Bool {
+  0 <= at < selections.size
+    and found.has(selections[at].arms)
+    and (every earlier in 0..at { selections[earlier].arms != selections[at].arms })
+    and if selections[at].cycle is some(cycle) {
+      cycle.size > 0 and selections[at].arms % cycle.size == 0
+    }
+}
+
 // `found` has the number of arms of each family in the head.
 pub fn colorings(
   selections: [Selection],
@@ -53,6 +64,16 @@ pub fn colorings(
         and if selected.cycle is some(cycle) { result[at].cycle == cycle }
     }
   }
+
+  // One that came with no cycle gets the palette's.
+  claim if succeeds {
+    every at, selected in selections {
+      if selected.cycle is none { result[at].cycle == defaults.cycle_for(selected.arms) }
+    }
+  }
+
+  // Valid selections are never refused, and any others always are.
+  claim succeeds == every at in 0..selections.size { is_valid(selections, at, found) }
 
   var made = List<Coloring>()
   for at, selected in selections {
