@@ -51,6 +51,8 @@ pub fn Angle.direction_after(self, steps: Size) -> F64 {
 
 // Returns the whole number of turns that's nearest to this many steps.
 pub fn Angle.whole_turns_in(self, steps: Size) -> Size {
+  claim 2 * (steps * @numerator - result * @denominator).abs() <= @denominator
+
   Int((2 * i128(steps) * @numerator + @denominator) / (2 * i128(@denominator)))
 }
 

@@ -1,4 +1,6 @@
 // Lays a cycle of colors around the arms of one spiral family.
+part proofs/cycles
+
 import colors { Color }
 import ./angle { Angle }
 import ./families { ArmCount }
@@ -8,13 +10,18 @@ pub type Cycle = List<Color?>
 
 // The florets of one arm are `arms` apart, and between two of them the head makes `turns` whole
 // turns, give or take the arm's own slant.
-pub type Coloring { pub readonly arms: ArmCount, pub readonly cycle: Cycle, turns: Size }
+pub type Coloring {
+  pub readonly arms: ArmCount,
+  pub readonly cycle: Cycle,
+  pub readonly turns: Size,
+}
   // A cycle is used on a family only if its length divides the number of arms.
   claim @cycle.size > 0 and @arms % @cycle.size == 0
 
 pub fn fit(take cycle: Cycle, arms: ArmCount, turn: Angle) -> Coloring? {
   claim (result is not none) == ((old cycle).size > 0 and arms % (old cycle).size == 0)
   claim if result is some(coloring) { coloring.arms == arms and coloring.cycle == old cycle }
+  claim if result is some(coloring) { coloring.turns == turn.whole_turns_in(arms) }
 
   if cycle.is_empty() or arms % cycle.size != 0 { return none }
   Coloring { arms, cycle, turns: turn.whole_turns_in(arms) }
@@ -23,8 +30,16 @@ pub fn fit(take cycle: Cycle, arms: ArmCount, turn: Angle) -> Coloring? {
 // A cycle with gaps makes ribbons, which lie across the other families.
 pub fn Coloring.is_ribbons(self) -> Bool { @cycle.has(none) }
 
+// Where a floret's arm crosses the circle that floret 0 is on, clockwise from floret 0, in a full
+// turn of `arms` units. Sliding a floret inward along its arm takes away the arm's slant, which
+// leaves `turns / arms` of a turn for each floret before it.
+pub spec fn Coloring.bearing_of(self, floret: Size) -> Int { floret * @turns % @arms }
+
 // Returns the place of a floret's arm, counting clockwise from the arm of floret 0.
-fn Coloring.place_of(self, floret: Size) -> Int {
+pub fn Coloring.place_of(self, floret: Size) -> Int {
+  claim 0 <= result < @arms by { place_is_near_bearing(self, floret) }
+  claim if floret == 0 { result == 0 }
+
   // Each floret is `turns` arms farther round than the last. If that shares a factor with the
   // number of arms, several arms run along one curve, and they take the places that would be
   // skipped.
@@ -37,6 +52,7 @@ fn Coloring.color_at(self, place: Size) -> Color? { @cycle[place % @cycle.size] 
 
 pub fn Coloring.color_of(self, floret: Size) -> Color? {
   claim @cycle.has(result)
+  claim result == @cycle[@place_of(floret) % @cycle.size]
 
   @color_at(@place_of(floret))
 }
@@ -52,6 +68,26 @@ pub proof fn has_no_seam(coloring: Coloring, place: Size) {
 pub proof fn arm_has_one_color(coloring: Coloring, floret: Size, other: Size) {
   require floret % coloring.arms == other % coloring.arms
   claim coloring.color_of(floret) == coloring.color_of(other)
+}
+
+// An arm that's farther clockwise has a later place.
+pub proof fn places_go_clockwise(coloring: Coloring, floret: Size, other: Size) {
+  require coloring.bearing_of(floret) < coloring.bearing_of(other)
+  claim coloring.place_of(floret) < coloring.place_of(other)
+
+  place_is_near_bearing(coloring, floret)
+  place_is_near_bearing(coloring, other)
+}
+
+// Each arm has one place, and no two share it. So no place is skipped either.
+pub proof fn each_arm_has_its_own_place(coloring: Coloring, floret: Size, other: Size) {
+  claim (coloring.place_of(floret) == coloring.place_of(other))
+    == (floret % coloring.arms == other % coloring.arms)
+
+  if coloring.place_of(floret) == coloring.place_of(other) {
+    same_place_is_same_arm(coloring, floret, other)
+    same_place_is_same_arm(coloring, other, floret)
+  }
 }
 
 // Lists the lengths of the cycles that fit a family.

@@ -33,3 +33,19 @@ test "the colors go clockwise around the head, in the cycle's order" {
     expect coloring.color_of(floret) == grays(length)[place % length]
   }
 }
+
+test "at any angle, the places follow the arms' real directions" (steps: u16, arms_less_one: u8) {
+  arms = Int(arms_less_one) + 1
+
+  // With an odd denominator, no arm goes exactly half a turn at a step, and so winds both ways.
+  turn = design(1, "{steps}/36001turn", 1.0).angle
+  coloring = fit(grays(1), arms, turn) else panic("one color fits")
+  slant = (turn.direction_after(arms) + 0.5).floor_mod(1.0) - 0.5
+  var last = -1.0
+  for floret in List.filled_by(arms, floret => floret).sorted_by(at => coloring.place_of(at)) {
+    slid = turn.direction_after(floret) - slant * F64(floret) / F64(arms)
+    direction = (slid + 1e-9).floor_mod(1.0)
+    expect direction > last - 1e-9
+    last = direction
+  }
+}
