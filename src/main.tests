@@ -1,4 +1,5 @@
 // These tests run the real main on a simulated machine.
+import math { tau }
 import sim
 import server/scenarios { CommandResult, read_file, run_command }
 import ./helpers { Sample, design }
@@ -145,6 +146,55 @@ test "the selected arms get the given colors" with scenarios {
     // Each floret is 8 of the 21 arms farther round than the last, so it's two colors on.
     expect painted
       == List.filled_by<Text>(100, floret => ["ff0000", "0000ff", "00ff00"][floret % 3])
+  })
+}
+
+test "going clockwise round the picture, the colors come in the order given" with scenarios {
+  (turn, arms, cycle) = each(
+    ("golden", 55, "110000,220000,330000,440000,550000"),
+    ("golden", 21, "110000,220000,330000"),
+    ("222.4922", 55, "110000,220000,330000,440000,550000"),
+    ("lucas", 76, "110000,220000,330000,440000"),
+    ("3/8turn", 8, "110000,220000,330000,440000"),
+  )
+  given = cycle.split(',').list()
+  with_tool(() => {
+    shapes = viewer.read(run_command("-a {turn} --arms {arms}:#{given.join(",#")}").stdout).shapes
+
+    // These are one floret from each arm, all at much the same radius. The first is on floret 0's.
+    first = 600 / arms * arms
+    start = direction_of(shapes[first])
+    circle =
+      shapes[first..first + arms].sorted_by(shape => (direction_of(shape) - start).floor_mod(tau))
+    for place, shape in circle { expect shape.color == given[place % given.size] }
+    for floret in arms..shapes.size { expect shapes[floret].color == shapes[floret - arms].color }
+  })
+}
+
+// Returns the direction of a shape's middle, in radians clockwise from the top.
+fn direction_of(shape: viewer.Shape) -> F64 {
+  points = viewer.trace_path(shape.path)
+  points.sum(point => point.x).atan2(-points.sum(point => point.y))
+}
+
+test "with no selection, the leading families are colored, and no scale is left bare"
+    with scenarios {
+  with_tool(() => {
+    picture = run_command("").stdout
+    expect picture == run_command("--arms 21 --arms 34 --arms 55").stdout
+    expect not floret_colors(picture).has("141c33")
+  })
+}
+
+// The 55 family's florets touch from about floret 100 outward.
+test "a ribbon crosses another selected family in the picture" with scenarios {
+  with_tool(() => {
+    painted = floret_colors(run_command("-g 1 --arms 34:black,white --arms 55:red,-,-,-,-").stdout)
+    for floret, color in painted {
+      if 80 <= floret < 130 { continue }
+      is_ribbon = floret >= 130 and floret % 5 == 0
+      expect color == if is_ribbon { "ff0000" } else { ["000000", "ffffff"][floret % 2] }
+    }
   })
 }
 

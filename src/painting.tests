@@ -1,5 +1,6 @@
 import ./angle
 import ./cells
+import ./families { Family }
 import ./helpers { design, grays }
 
 const ground = colors.rgb(1, 2, 3)
@@ -22,6 +23,15 @@ test "the families that lead are found from the center outward" {
   )
   head = design(florets, turn, 1.8)
   expect "{leading_families(rings.find(head, cells.find(head.place_florets())))}" == expected
+}
+
+test "a family is chosen if it leads in two rings, even apart, or at the rim" {
+  leaders = [3, 5, 8, 5, 13, 13, 21, 34]
+  all_rings = List.filled_by(leaders.size, at => {
+    Ring { first: at, end: at + 1, families: [Family { arms: leaders[at], share: 1.0 }] }
+  })
+
+  expect leading_families(all_rings) == [5, 13, 34]
 }
 
 test "one family colors the whole head" {
