@@ -99,6 +99,18 @@ test "in a square grid, florets on a diagonal aren't neighbors" {
   for floret, cell in cells { expect_model_borders(centers, floret, cell) }
 }
 
+// Moving one floret of a grid a little opens borders about that long at the corners of its cell.
+// The rows are far apart, so that the florets beyond those corners aren't close ones.
+test "a very short border still makes neighbors" {
+  var centers =
+    List.filled_by(64, at => Point { x: F64(at % 16 - 8) / 32.0, y: F64(at / 16 - 2) / 4.0 })
+  moved = each(17..31)
+  centers[moved].y += 1e-8
+  cells = find(centers)
+  expect neighbors(cells[moved]).has(moved + 15) and neighbors(cells[moved]).has(moved + 17)
+  for floret, cell in cells { expect_model_borders(centers, floret, cell) }
+}
+
 test "the cells hold their florets, and add up to the whole medallion" (sample: Sample) {
   centers = sample.design().place_florets()
   var area = 0.0

@@ -20,3 +20,13 @@ test "a prime number of arms gets blends, with no larger step where they meet" {
     expect (cycle[at] - cycle[(at + 1) % 13]).abs() < 6.0 / 13.0 + 0.01
   }
 }
+
+test "a cycle from the palette keeps the palette's order, from wherever it starts" {
+  arms = each(6, 8, 21, 55, 76, 144)
+  positions = enamels.cycle_for(arms).map(entry => {
+    enamels.colors.find_where(color => entry == color) else panic("it's one of the palette's")
+  })
+
+  past_first = positions.map(at => (at - positions[0]).floor_mod(enamels.colors.size))
+  expect positions.size >= 3 and past_first.is_sorted()
+}

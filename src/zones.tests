@@ -58,6 +58,17 @@ test "a transition keeps to its own two zones, though the rings beyond are conte
     == Transition { first: 10, end: 30, leaving: [5], arriving: [13] }
 }
 
+test "where two counts give way at once, their shares are added" {
+  found: List<Family> = [
+    Family { arms: 3, share: 0.45 },
+    Family { arms: 8, share: 0.26 },
+    Family { arms: 13, share: 0.24 },
+    Family { arms: 5, share: 0.05 },
+  ]
+  ring = Ring { first: 0, end: 10, families: found }
+  expect is_contested(ring, [3, 5], [8, 13]) and not is_contested(ring, [3], [8])
+}
+
 test "a family can fade with no successor" {
   all_rings = rings_with([(0.3, 0.0), (0.2, 0.0), (0.05, 0.0), (0.0, 0.0)])
   zones = find(all_rings)
