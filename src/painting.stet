@@ -79,7 +79,6 @@ pub fn paint(
   claim if colorings is [only] and not only.cycle.has(none) {
     every floret in only.arms..result.size { result[floret] == result[floret - only.arms] }
   } by {
-    prove every floret, color in result { colorings[0].color_of(floret) == color }
     prove every floret in colorings[0].arms..result.size {
       colorings[0].color_of(floret) == colorings[0].color_of(floret - colorings[0].arms)
     } by {

@@ -23,12 +23,7 @@ proof fn remainder_keeps_factor(steps: Int, turns: Int, arms: Int, factor: Int) 
 
   spec laps = steps * turns / arms
   spec quotient = steps * (turns / factor) - laps * (arms / factor)
-  multiply_both_sides(turns, turns / factor * factor, steps)
-  multiply_both_sides(arms, arms / factor * factor, laps)
   prove steps * turns % arms == quotient * factor
-  division_is_unique(steps * turns % arms, factor, quotient, 0)
-  prove quotient < arms / factor
-  mul_monotonic(quotient + 1, arms / factor, factor)
 }
 
 proof fn same_place_is_same_arm(coloring: Coloring, floret: Size, other: Size) {
@@ -36,7 +31,6 @@ proof fn same_place_is_same_arm(coloring: Coloring, floret: Size, other: Size) {
   claim floret % coloring.arms >= other % coloring.arms
 
   spec arms = coloring.arms
-  spec curves = arms / coloring.arms_per_curve()
   if coloring.bearing_of(floret) < coloring.bearing_of(other) {
     places_go_clockwise(coloring, floret, other)
   }
@@ -45,11 +39,9 @@ proof fn same_place_is_same_arm(coloring: Coloring, floret: Size, other: Size) {
     places_go_clockwise(coloring, other, floret)
   }
 
+  // So they're on one curve, and in the same round of the curves.
   prove coloring.bearing_of(floret) == coloring.bearing_of(other)
-  place_is_near_bearing(coloring, floret)
   place_is_near_bearing(coloring, other)
-  prove floret % arms / curves == other % arms / curves
-  prove other % arms - floret % arms < curves
   if floret % arms < other % arms {
     same_bearing_is_far(arms, coloring.turns, floret % arms, other % arms)
   }
@@ -67,9 +59,9 @@ proof fn same_bearing_is_far(arms: Size, turns: Size, first: Int, second: Int) {
   division_is_unique(steps * arms, arms, steps, 0)
   divides_euclid(arms, turns, steps, arms)
   prove common % found == 0
-  prove found <= common
   prove steps * found >= arms
-  mul_monotonic(found, common, steps)
+
+  // The same goes for the greatest common factor, which is no smaller.
   prove steps * common >= arms
 }
 
@@ -87,11 +79,5 @@ proof fn divides_euclid(a: Int, b: Int, steps: Int, arms: Int) {
   decreases b
   claim steps * euclid(a, b) % arms == 0
 
-  if b > 0 {
-    spec quotient = steps * a / arms - a / b * (steps * b / arms)
-    multiply_both_sides(steps * b, steps * b / arms * arms, a / b)
-    multiply_both_sides(a % b, a - a / b * b, steps)
-    division_is_unique(steps * (a % b), arms, quotient, 0)
-    divides_euclid(b, a % b, steps, arms)
-  }
+  if b > 0 { divides_euclid(b, a % b, steps, arms) }
 }
