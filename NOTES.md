@@ -29,6 +29,7 @@
   240 sides around the head. Florets whose cells would only meet beyond it aren't neighbors.
 - Nor are florets whose cells only meet at a corner. A border that's shorter than a ten-billionth of
   the head's radius counts as a corner.
+- A scale fills over half of its cell. In a tapering sliver, it leaves the thin end bare.
 - A ring is one floret wide, and the last takes up to half a ring more. A border counts in the ring
   of its later floret.
 - A ring's dominant families are its two strongest. The second counts only if it has a tenth of the
