@@ -128,6 +128,14 @@ test "the report names a family that fades or rises alone, and a head that has n
   })
 }
 
+test "the report doesn't take the rim for a change of count" with scenarios {
+  with_tool(() => {
+    lines = run_command("-n 410 --report").stdout.lines().map(line => copy line)
+    expect lines.any(line => line.starts_with("  21 giving way to 55"))
+    expect not lines.any(line => line.starts_with("  55 giving way to 21"))
+  })
+}
+
 test "the report ignores the options for colors" with scenarios {
   with_tool(() => {
     expect run_command("-n 30 --report --arms 999:red,lime") == run_command("-n 30 --report")
