@@ -22,6 +22,35 @@ test "an angle of 151.14 degrees has the series 2, 5, 7, 12, 19" {
   expect counts_outward(design(1_000, "151.14", 1.0)) == [[12, 19], [19, 31], [31, 50], [50, 81]]
 }
 
+// A sunflower of any size up to a large brooch's.
+data Sunflower { florets: SunflowerCount, is_lucas: Bool, growth_tenths: helpers.Tenths }
+type SunflowerCount = Int where 30 <= it <= 1_500
+
+fn Sunflower.design(self) -> Design {
+  design(@florets, if @is_lucas { "lucas" } else { "golden" }, F64(@growth_tenths) / 10.0)
+}
+
+test "a sunflower's counts never go down toward the rim" (sunflower: Sunflower) {
+  set_time_limit(120s)
+  expect counts_outward(sunflower.design()).is_sorted()
+}
+
+test "a ring has the same shares at the rim as deep inside a larger head" (sunflower: Sunflower) {
+  set_time_limit(120s)
+  whole = sunflower.design()
+  whole_cells = cells.find(whole.place_florets())
+
+  // This is the middle of the same head, enlarged.
+  kept = whole.florets / 2
+  growth = whole.growth.pow(F64(kept) / F64(whole.florets))
+  for ring in rings_of(Design { ..whole, florets: kept, growth }) {
+    borders = borders_of(ring, whole_cells)
+    for family in ring.families {
+      expect family.share.is_near(part_of(borders, family.arms), 0.02)
+    }
+  }
+}
+
 test "a simple fraction of a turn ends in as many rays as its denominator" {
   (turn, rays) = each(("0", 1), ("180", 2), ("120", 3), ("3/8turn", 8), ("5/13turn", 13))
   expect counts_outward(design(1_000, turn, 1.0)).last() == [rays]
@@ -48,26 +77,35 @@ test "a ring has all its florets' index differences, strongest first" (sample: S
   }
 }
 
+// Returns the index difference and the length of each border between a ring's florets and earlier
+// ones. It measures from the other side, in the earlier floret's cell.
+fn borders_of(ring: Ring, all_cells: [Polygon]) -> List<(Int, F64)> {
+  var borders = List<(Int, F64)>()
+  for earlier, cell in all_cells {
+    for at, side in cell.sides {
+      later = side.neighbor else continue
+      if later > earlier and ring.first <= later < ring.end {
+        borders.push((later - earlier, cell.side_length(at)))
+      }
+    }
+  }
+
+  borders
+}
+
+fn part_of(borders: [(Int, F64)], arms: Int) -> F64 {
+  own = borders.filter(border => border.0 == arms).sum(border => border.1)
+  own / borders.sum(border => border.1)
+}
+
 test "a family's share is its part of the border between a ring's florets and earlier ones" (
   sample: Sample,
 ) {
   all_cells = cells.find(sample.design().place_florets())
   for ring in find(sample.design(), all_cells) {
-    // This measures each border from the other side, in the earlier floret's cell.
-    var borders = List<(Int, F64)>()
-    for earlier, cell in all_cells {
-      for at, side in cell.sides {
-        later = side.neighbor else continue
-        if later > earlier and ring.first <= later < ring.end {
-          borders.push((later - earlier, cell.side_length(at)))
-        }
-      }
-    }
-
-    total = borders.sum(border => border.1)
+    borders = borders_of(ring, all_cells)
     for family in ring.families {
-      own = borders.filter(border => border.0 == family.arms).sum(border => border.1)
-      expect family.share.is_near(own / total, 1e-8)
+      expect family.share.is_near(part_of(borders, family.arms), 1e-8)
     }
   }
 }
