@@ -32,6 +32,8 @@
 - A scale fills over half of its cell. In a tapering sliver, it leaves the thin end bare.
 - A ring is one floret wide, and the last takes up to half a ring more. A border counts in the ring
   of its later floret.
+- Within about four rings of the rim, a border is measured as it would be if the head grew on, so
+  that the rim isn't taken for a change of count. Who is a neighbor still comes from the real head.
 - A ring's dominant families are its two strongest. The second counts only if it has a tenth of the
   ring's border.
 - One count gives way to another in the ring on each side of the change, and beyond those while the

@@ -27,12 +27,21 @@ pub fn find(centers: [Point]) -> List<Polygon> {
   // A border with no length doesn't make two florets neighbors.
   claim every cell in result { has_only_real_borders(cell) }
 
+  find_some(centers, 0, centers.size)
+}
+
+// Returns just the cells of the florets `first..end`.
+pub fn find_some(centers: [Point], first: Size, end: Size) -> List<Polygon> {
+  require first <= end <= centers.size
+  claim result.size == end - first
+  claim every cell in result { has_only_real_borders(cell) }
+
   var florets = List.filled_by(centers.size, number => Floret { number, center: centers[number] })
   tree = build_tree(edit florets)
   rim = polygon.around_unit_circle(rim_sides)
-  var cells = List.filled(centers.size, Polygon { sides: [] })
-  cells.parallel_each((number, edit cell) => {
-    owner = Floret { number, center: centers[number] }
+  var cells = List.filled(end - first, Polygon { sides: [] })
+  cells.parallel_each((at, edit cell) => {
+    owner = Floret { number: first + at, center: centers[first + at] }
     cell = rim
 
     // Close florets go first. A cell that was left open on one side would gain a side for each

@@ -39,10 +39,11 @@ pub spec fn is_each_listed_once(found: [Family]) -> Bool {
 }
 
 // Returns the families among the florets `first..end`, strongest first. A border is counted for the
-// later of its two florets, so that the rim, which has no florets beyond it, is like any other
-// ring.
-pub fn survey(cells: [Polygon], first: Size, end: Size) -> List<Family> {
+// later of its two florets. `cells` says who is a neighbor, and `measured`, which has a cell for
+// each of just those florets, says how long their borders are.
+pub fn survey(cells: [Polygon], first: Size, end: Size, measured: [Polygon]) -> List<Family> {
   require first <= end <= cells.size
+  require measured.size == end - first
 
   // No spiral count is made up.
   claim every family in result { is_neighbor_difference(cells, first, end, family.arms) }
@@ -53,10 +54,10 @@ pub fn survey(cells: [Polygon], first: Size, end: Size) -> List<Family> {
 
   var borders = Map<ArmCount, F64>(), total = 0.0
   for floret in first..end {
-    for at, side in cells[floret].sides {
+    for side in cells[floret].sides {
       neighbor = side.neighbor else continue
       if neighbor >= floret { continue }
-      length = cells[floret].side_length(at)
+      length = measured[floret - first].border_with(neighbor)
       borders.get_or_insert(floret - neighbor, 0.0) += length
       total += length
     }

@@ -30,9 +30,19 @@ pub fn Design.width_of(self, floret: Size) -> F64 {
 pub fn Design.place_florets(self) -> List<Point> {
   claim result.size == @florets
 
-  List.filled_by(@florets, floret => {
-    geometry.toward(@angle.direction_after(floret)).times(@radius_around(F64(floret) + 0.5))
-  })
+  List.filled_by(@florets, floret => @center_of(floret))
+}
+
+// Does the same for the head after it has grown `more` florets, shrunk to a radius of 1 again.
+pub fn Design.place_florets_and(self, more: Size) -> List<Point> {
+  claim result.size == @florets + more
+
+  shrink = 1.0 / @radius_around(F64(@florets + more))
+  List.filled_by(@florets + more, floret => @center_of(floret).times(shrink))
+}
+
+fn Design.center_of(self, floret: Size) -> Point {
+  geometry.toward(@angle.direction_after(floret)).times(@radius_around(F64(floret) + 0.5))
 }
 
 // Returns the distance between florets that are `arms` apart, if the whole head were packed as it

@@ -20,6 +20,13 @@ test "florets go outward one at a time, and stay inside the rim" (sample: Sample
   }
 }
 
+test "a head that has grown on is the same as a larger one" {
+  larger = design(300, "golden", 8.0).place_florets()
+  for floret, center in design(200, "golden", 4.0).place_florets_and(100) {
+    expect center.distance(larger[floret]) < 1e-12
+  }
+}
+
 test "away from the center, the spacing along an arm is the distance between its florets" {
   head = design(5_000, "golden", 2.0)
   centers = head.place_florets()

@@ -4,7 +4,6 @@ import io
 import system
 import ./angle { Angle }
 import ./cells
-import ./families
 import ./growth { Design, FloretCount, Growth }
 import ./painting
 import ./palette { Palette }
@@ -65,7 +64,7 @@ fn make_output(options: Options) -> Text {
     options.arms
   }
 
-  found = families.survey(all_cells, 0, all_cells.size).map(family => family.arms)
+  found = all_rings.flat_map(ring => ring.families.map(family => family.arms))
   colorings = selection.colorings(selections, found, options.palette, design.angle)
   painted = painting.paint(design, all_cells, colorings, options.ground)
   mount = svg.Mount { metal: options.metal, diameter: options.diameter }

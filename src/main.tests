@@ -88,7 +88,7 @@ test "the report gives each ring's families, and the zones" with scenarios {
 
       Ring  Florets  Radius   Dominant  Shares of border
       1     0-2      0-39%    1 and 2   1 (84%), 2 (16%)
-      2     3-11     39-100%  1 and 4   4 (75%), 1 (16%), 3 (9%)
+      2     3-11     39-100%  1 and 4   4 (73%), 1 (18%), 3 (9%)
 
       Zone                 Florets  Radius
       1 and 2              0-2      0-39%

@@ -34,6 +34,12 @@ pub fn Polygon.side_length(self, at: Size) -> F64 {
   @sides[at].start.distance(@side_after(at).start)
 }
 
+// Returns the length of the side that's shared with this floret, which is 0 if none is.
+pub fn Polygon.border_with(self, floret: Size) -> F64 {
+  at = @sides.find_where(side => side.neighbor == floret) else return 0.0
+  @side_length(at)
+}
+
 pub fn Polygon.area(self) -> F64 {
   var total = 0.0
   for at, side in @sides {

@@ -1,4 +1,6 @@
 // Divides the head into rings, and decides which spiral families dominate each.
+import math { tau }
+import ./cells as voronoi
 import ./families { ArmCount, Family }
 import ./growth { Design }
 import ./polygon { Polygon }
@@ -6,6 +8,9 @@ import ./polygon { Polygon }
 // Below this share of a ring's borders, the eye doesn't follow a family. So where the florets lie
 // on rays, only the rays are counted, and not the slivers by which one ray meets the next.
 const least_dominant_share = 0.1
+
+// The rim changes the cells for no more than this many rings inside it.
+const rings_near_rim = 4.0
 
 // A ring holds the florets `first..end`. Its families are in order, strongest first.
 pub data Ring { first: Size, end: Size, families: List<Family> }
@@ -31,14 +36,27 @@ pub fn find(design: Design, cells: [Polygon]) -> List<Ring> {
       and families.is_each_listed_once(ring.families)
   }
 
+  // The outermost cells spread into the room that later florets would take, which lengthens the
+  // borders of a family that's fading. So near the rim, they're measured as if the head grew on.
+  depth = florets_near_rim(design)
+  outer = cells.size - depth
+  grown = voronoi.find_some(design.place_florets_and(depth), outer, cells.size)
   var rings = List<Ring>(), first: Size = 0
   while first < cells.size {
     end = end_of_ring(design, first)
-    rings.push(Ring { first, end, families: families.survey(cells, first, end) })
+    measured = if first >= outer { grown[first - outer..end - outer] } else { cells[first..end] }
+    rings.push(Ring { first, end, families: families.survey(cells, first, end, measured) })
     first = end
   }
 
   rings
+}
+
+fn florets_near_rim(design: Design) -> Size {
+  claim result <= design.florets
+
+  florets_per_ring = tau / design.width_of(design.florets - 1)
+  (rings_near_rim * florets_per_ring).to_int_clamped(1, design.florets)
 }
 
 // A ring is one floret wide. The last also takes what's left, if that's under half a ring.

@@ -35,6 +35,7 @@ test "a sunflower's counts never go down toward the rim" (sunflower: Sunflower) 
   expect counts_outward(sunflower.design()).is_sorted()
 }
 
+// In a head of 15 or so, even florets beyond twice its size move a share by about a point.
 test "a ring has the same shares at the rim as deep inside a larger head" (sunflower: Sunflower) {
   set_time_limit(120s)
   whole = sunflower.design()
@@ -77,15 +78,17 @@ test "a ring has all its florets' index differences, strongest first" (sample: S
   }
 }
 
-// Returns the index difference and the length of each border between a ring's florets and earlier
-// ones. It measures from the other side, in the earlier floret's cell.
-fn borders_of(ring: Ring, all_cells: [Polygon]) -> List<(Int, F64)> {
-  var borders = List<(Int, F64)>()
+data Border { earlier: Size, later: Size, length: F64 }
+
+// Returns the borders between a ring's florets and earlier ones. It measures each from the other
+// side, in the earlier floret's cell.
+fn borders_of(ring: Ring, all_cells: [Polygon]) -> List<Border> {
+  var borders = List<Border>()
   for earlier, cell in all_cells {
     for at, side in cell.sides {
       later = side.neighbor else continue
       if later > earlier and ring.first <= later < ring.end {
-        borders.push((later - earlier, cell.side_length(at)))
+        borders.push(Border { earlier, later, length: cell.side_length(at) })
       }
     }
   }
@@ -93,17 +96,25 @@ fn borders_of(ring: Ring, all_cells: [Polygon]) -> List<(Int, F64)> {
   borders
 }
 
-fn part_of(borders: [(Int, F64)], arms: Int) -> F64 {
-  own = borders.filter(border => border.0 == arms).sum(border => border.1)
-  own / borders.sum(border => border.1)
+fn part_of(borders: [Border], arms: Int) -> F64 {
+  own = borders.filter(border => border.later - border.earlier == arms).sum(border => border.length)
+  own / borders.sum(border => border.length)
 }
 
 test "a family's share is its part of the border between a ring's florets and earlier ones" (
   sample: Sample,
 ) {
-  all_cells = cells.find(sample.design().place_florets())
-  for ring in find(sample.design(), all_cells) {
-    borders = borders_of(ring, all_cells)
+  set_time_limit(120s)
+  head = sample.design()
+  all_cells = cells.find(head.place_florets())
+  depth = florets_near_rim(head)
+  grown = cells.find(head.place_florets_and(depth))
+  for ring in find(head, all_cells) {
+    measured = if ring.first + depth >= head.florets { grown } else { all_cells }
+    borders = borders_of(ring, measured).filter(border => {
+      all_cells[border.later].sides.any(side => side.neighbor == border.earlier)
+    })
+
     for family in ring.families {
       expect family.share.is_near(part_of(borders, family.arms), 1e-8)
     }
