@@ -213,6 +213,13 @@ test "arms with no colors of their own take the palette's" with scenarios {
   })
 }
 
+test "a palette of two colors gives three rays three colors" with scenarios {
+  with_tool(() => {
+    painted = floret_colors(run_command("-n 60 -a 120 --arms 3 -p black,white").stdout)
+    expect Set.of(painted).size == 3
+  })
+}
+
 test "a family can be selected just when two neighbors have its index difference" (sample: Sample) {
   set_time_limit(120s)
   head = sample.design()
