@@ -30,3 +30,27 @@ test "a cycle from the palette keeps the palette's order, from wherever it start
   past_first = positions.map(at => (at - positions[0]).floor_mod(enamels.colors.size))
   expect positions.size >= 3 and past_first.is_sorted()
 }
+
+fn contrast(first: Color?, second: Color?) -> F64 {
+  (some(a), some(b)) = (first?.to_oklab(), second?.to_oklab()) else panic("it has no gaps")
+  (a.0 - b.0).hypot(a.1 - b.1).hypot(a.2 - b.2)
+}
+
+// The eye can just tell apart two colors whose contrast is 0.02.
+test "from a palette of distinct colors, arms that lie side by side are easy to tell apart" {
+  names = ["black", "white", "red", "lime", "blue", "yellow", "magenta"]
+  (first, count) = (each(0..7), each(2..=7))
+  words = List.filled_by(count, at => names[(first + at) % names.size])
+  given = Palette.read(words.join(",")) else panic("these are colors")
+  for arms in 2..=400 {
+    cycle = given.cycle_for(arms)
+    for place, color in cycle {
+      expect contrast(color, cycle[(place + 1) % cycle.size]) > 0.04
+    }
+
+    // With many more, two blends round to one color. There are few shades close to black.
+    if arms <= (if words.has("black") { 15 } else { 55 }) {
+      expect cycle.all(color => cycle.count(other => other == color) == 1)
+    }
+  }
+}
