@@ -45,7 +45,11 @@
   dominates. Selecting any other, or one twice, is refused.
 - A cycle starts on floret 0's arm and goes clockwise. Its gaps count toward its length.
 - A cycle from the palette has as many of its colors as divide the number of arms. If no two or more
-  do, as with 13 or 89 arms, each arm gets its own blend of them.
+  do, as with 13 or 89 arms, each arm gets its own blend of them. Blends of three colors or more go
+  round the palette. Blends of two go from the first to the second, and then start again.
+- A blend that looks like the last arm's is replaced by the palette's color between them. If leaving
+  colors out would bring together one that the palette has twice, a cycle takes the palette's first
+  colors instead, or else fewer of them.
 - A family with no gaps colors its arms even where their florets don't touch, if no other selected
   family is closer. Ribbons stop there. A scale that no family colors gets `--ground`.
 - `--report` ignores the options for colors, including `--arms`.

@@ -3,6 +3,9 @@ import colors { Color }
 import ./cycles { Cycle }
 import ./families { ArmCount }
 
+// Two arms whose colors are closer than this, in Oklab, read as one.
+const least_distance = 0.04
+
 pub type Palette { colors: List<Color> } where colors.size > 0
 
 pub const enamels: Palette =
@@ -42,11 +45,34 @@ pub fn Palette.cycle_for(self, arms: ArmCount) -> Cycle {
   for length in reverse 2..=count {
     if arms % length == 0 {
       // Each family starts at a color of its own, so that two that meet can be told apart.
-      return List.filled_by(length, at => @colors[(arms + at * count / length) % count])
+      spread: Cycle = List.filled_by(length, at => @colors[(arms + at * count / length) % count])
+
+      // Leaving colors out mustn't bring together one that the palette has twice.
+      if length == count or not has_alike_neighbors(spread) { return spread }
+      first_few: Cycle = List.filled_by(length, at => @colors[at])
+      if not has_alike_neighbors(first_few) { return first_few }
     }
   }
 
-  @blends(arms)
+  if @colors is [from, to] { ramps(from, to, arms) } else { @blends(arms) }
+}
+
+fn has_alike_neighbors(cycle: Cycle) -> Bool {
+  for at, color in cycle {
+    if color == cycle[(at + 1) % cycle.size] { return true }
+  }
+
+  false
+}
+
+// Blends that went from one of two colors to the other and back would pass each shade twice, and
+// give two arms the same one. So these only go one way, and start again about every four arms.
+fn ramps(from: Color, to: Color, arms: ArmCount) -> Cycle {
+  require arms >= 3
+
+  // An odd number of arms is one off four times this, so the two have no factor in common.
+  laps = (arms + 1) / 4
+  List.filled_by(arms, place => mix(from, to, F64(place * laps % arms) / F64(arms - 1)))
 }
 
 // The blends go through the palette a whole number of times, so they meet themselves smoothly.
@@ -54,11 +80,23 @@ fn Palette.blends(self, arms: ArmCount) -> Cycle {
   count = @colors.size
   fewest_arms_per_lap = 4
   laps = max(1, arms / max(count, fewest_arms_per_lap))
-  List.filled_by(arms, place => {
+  var cycle: Cycle = [@colors[0]], last = @colors[0]
+  for place in 1..arms {
     progress = place * laps % arms * count
     at = progress / arms
-    mix(@colors[at], @colors[(at + 1) % count], F64(progress % arms) / F64(arms))
-  })
+    blend = mix(@colors[at], @colors[(at + 1) % count], F64(progress % arms) / F64(arms))
+
+    // Where the palette turns back at a color, the blends on each side of it can look alike.
+    last = if distance(last, blend) > least_distance { blend } else { @colors[at] }
+    cycle.push(last)
+  }
+
+  cycle
+}
+
+fn distance(from: Color, to: Color) -> F64 {
+  (a, b) = (from.to_oklab(), to.to_oklab())
+  (a.0 - b.0).hypot(a.1 - b.1).hypot(a.2 - b.2)
 }
 
 // Returns the color that's this part of the way from one to the other, as the eye sees it.

@@ -10,14 +10,29 @@ test "a family gets as many of the palette's own colors as fit" {
   expect cycle.all(color => enamels.colors.has(color))
 }
 
+fn lightness_of_arms(names: Str, arms: ArmCount) -> List<F64> {
+  given = Palette.read(names) else panic("these are colors")
+  given.cycle_for(arms).filter_map(entry => entry?.to_oklab()).map(lab => lab.0)
+}
+
 test "a prime number of arms gets blends, with no larger step where they meet" {
-  two = Palette.read("black,white") else panic("these are colors")
-  cycle = two.cycle_for(13).filter_map(entry => entry?.to_oklab()).map(lab => lab.0)
+  cycle = lightness_of_arms("black,red,white", 13)
   expect cycle.size == 13
 
-  // Three laps of black to white and back take six units of lightness.
+  // Three laps of three colors take nine steps, of at most one unit of lightness.
   for at in 0..13 {
-    expect (cycle[at] - cycle[(at + 1) % 13]).abs() < 6.0 / 13.0 + 0.01
+    expect (cycle[at] - cycle[(at + 1) % 13]).abs() < 9.0 / 13.0 + 0.01
+  }
+}
+
+test "two colors make ramps, which meet themselves like any other two arms" {
+  cycle = lightness_of_arms("black,white", 13)
+  expect cycle.size == 13
+
+  // There are 13 shades, and each arm is three shades on from the last.
+  for at in 0..13 {
+    step = (cycle[(at + 1) % 13] - cycle[at]) * 12.0
+    expect step.is_near(3.0, 0.2) or step.is_near(3.0 - 13.0, 0.2)
   }
 }
 
@@ -37,6 +52,12 @@ fn contrast(first: Color?, second: Color?) -> F64 {
 }
 
 // The eye can just tell apart two colors whose contrast is 0.02.
+fn expect_arms_apart(cycle: Cycle) {
+  for place, color in cycle {
+    expect contrast(color, cycle[(place + 1) % cycle.size]) > 0.04
+  }
+}
+
 test "from a palette of distinct colors, arms that lie side by side are easy to tell apart" {
   names = ["black", "white", "red", "lime", "blue", "yellow", "magenta"]
   (first, count) = (each(0..7), each(2..=7))
@@ -44,13 +65,22 @@ test "from a palette of distinct colors, arms that lie side by side are easy to 
   given = Palette.read(words.join(",")) else panic("these are colors")
   for arms in 2..=400 {
     cycle = given.cycle_for(arms)
-    for place, color in cycle {
-      expect contrast(color, cycle[(place + 1) % cycle.size]) > 0.04
-    }
+    expect_arms_apart(cycle)
 
     // With many more, two blends round to one color. There are few shades close to black.
     if arms <= (if words.has("black") { 15 } else { 55 }) {
       expect cycle.all(color => cycle.count(other => other == color) == 1)
     }
   }
+}
+
+test "arms side by side are easy to tell apart from a palette of shades, or one with a repeat" {
+  names = each("black,gray,white", "navy,blue,white", "white,navy,blue", "red,white,red,black")
+  given = Palette.read(names) else panic("these are colors")
+  for arms in 2..=400 { expect_arms_apart(given.cycle_for(arms)) }
+}
+
+test "a color that's given twice in a row stays on two arms in a row" {
+  given = Palette.read("red,red,white") else panic("these are colors")
+  expect given.cycle_for(21) == given.colors.map(color => some(color))
 }
