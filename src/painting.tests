@@ -2,6 +2,7 @@ import ./angle
 import ./cells
 import ./families { Family }
 import ./helpers { design, grays }
+import ./palette
 
 const ground = colors.rgb(1, 2, 3)
 
@@ -60,4 +61,11 @@ test "ribbons lie across another family, and end where their florets stop touchi
     expect alone[floret] == if is_ribbon { red } else { ground }
     expect crossed[floret] == if is_ribbon { red } else { field.color_of(floret) }
   }
+}
+
+test "a prime number of arms, with a blend for each, doesn't slow the painting" {
+  head = design(100_000, "1/99991turn", 1.0)
+  blends = cycles.fit(palette.enamels.cycle_for(99_991), 99_991, head.angle) else panic("it fits")
+  painted = paint(head, List.filled(100_000, Polygon { sides: [] }), [blends], ground)
+  expect painted[99_999] == blends.color_of(8)
 }
