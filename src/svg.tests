@@ -1,5 +1,7 @@
 import ./cells
-import ./helpers { Sample }
+import ./cycles
+import ./helpers { Sample, design }
+import ./painting
 import ./polygon { Polygon }
 import ./viewer
 
@@ -60,4 +62,20 @@ test "a square core is drawn as four quarter circles" {
   expect outline(scale)
     == "M778 -71A100 100 0 0 1 778 71L71 778A100 100 0 0 1 -71 778"
       + "L-778 71A100 100 0 0 1 -778 -71L-71 -778A100 100 0 0 1 71 -778Z"
+}
+
+// If anything went through the whole cycle for each floret, this would run out of steps.
+test "a cycle as long as the head is large doesn't slow the picture, with or without a gap" {
+  count = 100_000
+  head = design(count, "1/{count}turn", 1.0)
+  var cycle = List.filled_by<Color?>(count, at => {
+    colors.rgb(u8(at / 65_536), u8(at / 256 % 256), u8(at % 256))
+  })
+
+  if each<Size?>(none, count - 1) is some(gap) { cycle[gap] = none }
+  coloring = cycles.fit(cycle, count, head.angle) else panic("it fits")
+  all_cells = List.filled(count, polygon.around_unit_circle(3))
+  painted = painting.paint(head, all_cells, [coloring], black)
+  drawn = picture(scales.fit(all_cells, painted), Mount { metal: white, diameter: none }).xml()
+  expect drawn.count("id=\"floret-") == count
 }
