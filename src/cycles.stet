@@ -14,9 +14,13 @@ pub type Coloring {
   pub readonly arms: ArmCount,
   pub readonly cycle: Cycle,
   pub readonly turns: Size,
+  pub readonly is_ribbons: Bool,
 }
   // A cycle is used on a family only if its length divides the number of arms.
   claim @cycle.size > 0 and @arms % @cycle.size == 0
+
+  // A cycle with gaps makes ribbons, which lie across the other families.
+  claim @is_ribbons == @cycle.has(none)
 
 pub fn fit(take cycle: Cycle, arms: ArmCount, turn: Angle) -> Coloring? {
   claim (result is not none) == ((old cycle).size > 0 and arms % (old cycle).size == 0)
@@ -24,11 +28,9 @@ pub fn fit(take cycle: Cycle, arms: ArmCount, turn: Angle) -> Coloring? {
   claim if result is some(coloring) { coloring.turns == turn.whole_turns_in(arms) }
 
   if cycle.is_empty() or arms % cycle.size != 0 { return none }
-  Coloring { arms, cycle, turns: turn.whole_turns_in(arms) }
+  is_ribbons = cycle.has(none)
+  Coloring { arms, cycle, turns: turn.whole_turns_in(arms), is_ribbons }
 }
-
-// A cycle with gaps makes ribbons, which lie across the other families.
-pub fn Coloring.is_ribbons(self) -> Bool { @cycle.has(none) }
 
 // Where a floret's arm crosses the circle that floret 0 is on, clockwise from floret 0, in a full
 // turn of `arms` units. Sliding a floret inward along its arm takes away the arm's slant, which

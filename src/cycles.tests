@@ -7,7 +7,7 @@ test "a cycle fits only if its length divides the number of arms" {
 
 test "each arm has a place of its own" (arms_less_one: u8, turns: u8) {
   arms = Int(arms_less_one) + 1
-  coloring = Coloring { arms, cycle: grays(1), turns }
+  coloring = Coloring { arms, cycle: grays(1), turns, is_ribbons: false }
   places = List.filled_by(arms, floret => coloring.place_of(floret))
   expect places.sorted() == List.filled_by(arms, place => place)
 }

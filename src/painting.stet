@@ -133,8 +133,8 @@ fn color_of(floret: Size, cell: Polygon, design: Design, colorings: [Coloring]) 
     offered = coloring.color_of(floret) else continue
 
     // A ribbon ends where its florets stop touching, or it would break up into stray dots.
-    if coloring.is_ribbons() and not touches_own_arm(floret, cell, coloring.arms) { continue }
-    rank = (not coloring.is_ribbons(), design.spacing_along_arm(floret, coloring.arms))
+    if coloring.is_ribbons and not touches_own_arm(floret, cell, coloring.arms) { continue }
+    rank = (not coloring.is_ribbons, design.spacing_along_arm(floret, coloring.arms))
     if color is none or rank < best {
       color = offered
       best = rank
