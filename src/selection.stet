@@ -65,6 +65,11 @@ pub fn colorings(
     }
   }
 
+  // Its arms are put in order by this head's angle.
+  claim if succeeds {
+    every coloring in result { coloring.turns == turn.whole_turns_in(coloring.arms) }
+  }
+
   // One that came with no cycle gets the palette's.
   claim if succeeds {
     every at, selected in selections {
