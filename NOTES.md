@@ -8,7 +8,15 @@
   neighbors as close ones.
 - SPEC.md gives no range for the change in size. It's limited to a factor of 10 either way, since
   far beyond that, florets on a straight ray come too close for floating point to find their
-  neighbors. Within it, that may still happen with several million florets on rays.
+  neighbors. Within it, the scales still fit with three million florets on three rays. Beyond that
+  size, they may not.
+- Should a selected family that never comes out on top be refused, or warned of? It's accepted in
+  silence, so `--arms 55:red --arms 89:blue` has no blue, since the 55 arms are closer everywhere.
+- Should a scale taper to fill a sliver? It has one margin and one rounding all round, which at tiny
+  angles, such as `-n 400 -a 1`, leaves large bare patches. Tapering would fill them with points too
+  fine to make.
+- With no `--arms`, should a family that leads in just one inner ring be colored? It isn't, so the
+  center of `-n 600 -g 0.1` gets the colors of arms that don't touch there, and looks speckled.
 
 ## Rules that must always hold
 1. Every floret appears exactly once in the picture.
@@ -54,4 +62,4 @@
   family is closer. Ribbons stop there. A scale that no family colors gets `--ground`.
 - `--report` ignores the options for colors, including `--arms`.
 - A bad option or a refused selection exits with 2 and writes nothing. Output that can't be saved
-  exits with 1. There's no limit on the floret count but memory.
+  exits with 1. There's no limit on the floret count but memory. Running out exits with 102.
