@@ -3,7 +3,7 @@ import math { pi }
 import ./angle { Angle }
 import ./geometry { Point }
 
-pub type FloretCount = Int where it >= 1, "must be at least 1"
+pub type FloretCount = Int where 1 <= it <= 1_000_000, "must be from 1 to 1000000"
 
 // How many times wider a floret is at the rim than at the center. Far outside this range, the
 // florets of a straight ray come too close for an F64 to tell which of them are neighbors.

@@ -17,7 +17,7 @@ type Opaque = colors.Color where it.alpha() == 255, "must be opaque"
 
 // Grows a sunflower head, and draws it as an SVG medallion.
 data Options {
-  florets: FloretCount = 800,   // how many florets to grow
+  florets: FloretCount = 800,   // how many florets to grow, from 1 to 1000000
   angle: Angle = angle.golden,  // the turn between florets: golden, lucas, 137.3 or 3/8turn
   growth: Growth = 1.8,         // how many times wider florets are at the rim, from 0.1 to 10
   // a family to color, such as 55, 34:teal,ivory or 21:red,-,-
@@ -71,8 +71,18 @@ fn make_output(options: Options) -> Text {
   svg.picture(scales.fit(all_cells, painted), mount).xml()
 }
 
+// A count that's too long for an Int never gets to FloretCount's rule, and cli would only say that
+// it's "out of range".
+fn report_bad_option(e: cli.Error) -> u8 {
+  if e.reason is :invalid and e.name.unquoted() == "--florets" {
+    return cli.report(cli.invalid("medallion", "--florets: must be from 1 to 1000000"))
+  }
+
+  cli.report(e)
+}
+
 fn main() -> u8 {
-  options = cli.read<Options>("medallion") catch e { return cli.report(e) }
+  options = cli.read<Options>("medallion") catch e { return report_bad_option(e) }
   output = make_output(options) catch refusal {
     return io.report(2, "medallion: {system.unquoted_line(refusal.message())}")
   }

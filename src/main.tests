@@ -74,10 +74,28 @@ test "it saves what it would print" with scenarios {
 
 test "a design that's out of range is refused" with scenarios {
   with_tool(() => {
-    expect run_command("-n 0") == refusal("--florets: must be at least 1 (see --help)")
+    expect run_command("-n 0") == refusal("--florets: must be from 1 to 1000000 (see --help)")
     expect run_command("-g 0") == refusal("--growth: must be from 0.1 to 10 (see --help)")
     expect run_command("-g nan").exit_code == 2
     expect run_command("-a 3/8").exit_code == 2
+  })
+}
+
+test "any whole number of florets but 1 to a million is refused, and nothing is written"
+    with scenarios {
+  count = each("0", "-1", "1000001", "99999999999", "9223372036854775808", "-99999999999999999999")
+  rest = each("", "--report", "-o a.svg")
+  with_tool(() => {
+    expect run_command("-n {count} {rest}")
+      == refusal("--florets: must be from 1 to 1000000 (see --help)")
+    expect read_file("a.svg") is none
+  })
+}
+
+test "the help gives the range of florets, and a count has to be a whole number" with scenarios {
+  with_tool(() => {
+    expect run_command("--help").stdout.contains("florets to grow, from 1 to 1000000 ")
+    expect run_command("-n 1.5") == refusal("--florets has to be an integer (see --help)")
   })
 }
 

@@ -9,5 +9,8 @@ test "$(grep -c ' d="M[-0-9. ]*A.*L.*L.*Z"' head.svg)" = 100000
 
 "$PROGRAM" -n 100000 -g 1 --report | grep -q -- '-99999 .* 610 and 987 '
 
+# This is the largest count that's accepted.
+"$PROGRAM" -n 1000000 --report | grep -q -- '-999999 '
+
 # Diagonal rays are the slowest kind to search.
 "$PROGRAM" -n 100000 -a 45 --report | grep -q -- '-99999 .* 8 (100%)'
