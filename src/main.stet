@@ -68,7 +68,7 @@ fn make_output(options: Options) -> Text {
   colorings = selection.colorings(selections, found, options.palette, design.angle)
   painted = painting.paint(design, all_cells, colorings, options.ground)
   mount = svg.Mount { metal: options.metal, diameter: options.diameter }
-  svg.picture(scales.fit(all_cells, painted), mount).xml()
+  svg.picture(scales.fit(all_cells, painted.map(paint => paint.color)), mount).xml()
 }
 
 // A count that's too long for an Int never gets to FloretCount's rule, and cli would only say that

@@ -10,9 +10,17 @@ fn golden_coloring(arms: ArmCount, length: Size) -> Coloring {
   cycles.fit(grays(length), arms, angle.golden) else panic("the cycle fits")
 }
 
-fn paint_sunflower(colorings: [Coloring]) -> List<Color> {
+fn sunflower_paints(colorings: [Coloring]) -> List<Paint> {
   head = design(800, "golden", 1.0)
   paint(head, cells.find(head.place_florets()), colorings, ground)
+}
+
+fn paint_sunflower(colorings: [Coloring]) -> List<Color> {
+  sunflower_paints(colorings).map(floret => floret.color)
+}
+
+fn hidden_in_sunflower(colorings: [Coloring]) -> List<Int> {
+  hidden(colorings, sunflower_paints(colorings)).map(coloring => Int(coloring.arms))
 }
 
 test "the families that lead are found from the center outward" {
@@ -67,5 +75,28 @@ test "a prime number of arms, with a blend for each, doesn't slow the painting" 
   head = design(100_000, "1/99991turn", 1.0)
   blends = cycles.fit(palette.enamels.cycle_for(99_991), 99_991, head.angle) else panic("it fits")
   painted = paint(head, List.filled(100_000, Polygon { sides: [] }), [blends], ground)
-  expect painted[99_999] == blends.color_of(8)
+  expect painted[99_999].color == blends.color_of(8)
+}
+
+test "a family that's never the closest is hidden, though another has its color" {
+  expect hidden_in_sunflower([golden_coloring(34, 1), golden_coloring(55, 1)]) == []
+  expect hidden_in_sunflower([144, 55, 233].map(arms => golden_coloring(arms, 1))) == [144, 233]
+}
+
+// No two florets that are 233 apart touch in this head.
+test "the ground's color neither hides a family nor shows one" {
+  var cycle: cycles.Cycle = [ground]
+  cycle.grow_to(233, none)
+  ribbons = cycles.fit(cycle, 233, angle.golden) else panic("it fits")
+  field = cycles.fit([ground], 233, angle.golden) else panic("it fits")
+  expect hidden_in_sunflower([ribbons]) == [233]
+  expect hidden_in_sunflower([field]) == []
+}
+
+test "one floret is enough for a family to show" {
+  coloring = golden_coloring(34, 2)
+  var painted = List.filled(3, Paint { color: ground, family: none })
+  expect hidden([coloring], painted) == [coloring]
+  painted[each(0..3)].family = 34
+  expect hidden([coloring], painted) == []
 }

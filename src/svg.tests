@@ -75,7 +75,7 @@ test "a cycle as long as the head is large doesn't slow the picture, with or wit
   if each<Size?>(none, count - 1) is some(gap) { cycle[gap] = none }
   coloring = cycles.fit(cycle, count, head.angle) else panic("it fits")
   all_cells = List.filled(count, polygon.around_unit_circle(3))
-  painted = painting.paint(head, all_cells, [coloring], black)
+  painted = painting.paint(head, all_cells, [coloring], black).map(paint => paint.color)
   drawn = picture(scales.fit(all_cells, painted), Mount { metal: white, diameter: none }).xml()
   expect drawn.count("id=\"floret-") == count
 }
