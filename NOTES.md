@@ -53,7 +53,8 @@ None.
   It doesn't count that another family, or the ground, has the same color.
 - Each family in `--arms` that colors no scale gets one warning on standard error, in the order
   given, once the picture is printed or saved. It suggests a gap only if the cycle has none. The
-  families that are colored by default get no warning.
+  families that are colored by default get no warning. If I send both streams to one place, as with
+  `2>&1`, the warnings follow the end of the SVG.
 - `--report` ignores the options for colors, including `--arms`, so it gives no warning.
 - The floret count is from 1 to 1000000, also with `--report`. Any other whole number, however
   long, is a bad option, and the message gives that range.

@@ -4,6 +4,7 @@ import io
 import system
 import ./angle { Angle }
 import ./cells
+import ./cycles { Coloring }
 import ./growth { Design, FloretCount, Growth }
 import ./painting
 import ./palette { Palette }
@@ -43,7 +44,10 @@ Options is cli.Cli {
   out as "-o --out FILE"
 }
 
-fn make_output(options: Options) -> Text {
+// `hidden` has the families in `--arms` that color no scale.
+data Output { text: Text, hidden: List<Coloring> = [] }
+
+fn make_output(options: Options) -> Output {
   // Only the jeweler's own selections can be refused, and never the ones that are made for her.
   claim if options.report or options.arms.is_empty() { succeeds }
 
@@ -57,7 +61,7 @@ fn make_output(options: Options) -> Text {
   design = Design { florets: options.florets, angle: options.angle, growth: options.growth }
   all_cells = cells.find(design.place_florets())
   all_rings = rings.find(design, all_cells)
-  if options.report { return report.describe(design, all_rings) }
+  if options.report { return Output { text: report.describe(design, all_rings) } }
   selections = if options.arms.is_empty() {
     painting.leading_families(all_rings).map(arms => Selection { arms })
   } else {
@@ -68,7 +72,14 @@ fn make_output(options: Options) -> Text {
   colorings = selection.colorings(selections, found, options.palette, design.angle)
   painted = painting.paint(design, all_cells, colorings, options.ground)
   mount = svg.Mount { metal: options.metal, diameter: options.diameter }
-  svg.picture(scales.fit(all_cells, painted.map(paint => paint.color)), mount).xml()
+  text = svg.picture(scales.fit(all_cells, painted.map(paint => paint.color)), mount).xml()
+  if options.arms.is_empty() { return Output { text } }
+  Output { text, hidden: painting.hidden(colorings, painted) }
+}
+
+fn warning(hidden: Coloring) -> Text {
+  hint = if hidden.is_ribbons { "" } else { " (a - in a cycle lets crossing families both show)" }
+  "medallion: warning: the {hidden.arms}-arm family colors no scale{hint}"
 }
 
 // A count that's too long for an Int never gets to FloretCount's rule, and cli would only say that
@@ -87,9 +98,11 @@ fn main() -> u8 {
     return io.report(2, "medallion: {system.unquoted_line(refusal.message())}")
   }
 
-  io.save_or_print(options.out?.path(), add => add(output)) catch e {
+  io.save_or_print(options.out?.path(), add => add(output.text)) catch e {
     return io.report(1, "medallion: {e}")
   }
+
+  for coloring in output.hidden { io.print_error(warning(coloring)) }
 
   0
 }
