@@ -58,6 +58,24 @@ fn make_output(options: Options) -> Output {
     }
   }
 
+  // Only her own selections are warned of, and only with a picture.
+  claim if succeeds and (options.report or options.arms.is_empty()) { result.hidden.is_empty() }
+  claim if succeeds {
+    every coloring in result.hidden {
+      any selected in options.arms { selected.arms == coloring.arms }
+    }
+  }
+
+  // Each family that she selects either colors a floret or is hidden, and never both.
+  claim if succeeds and not options.report {
+    any painting.paint returned painted {
+      every selected in options.arms {
+        (any floret in painted { floret.family == selected.arms })
+          != any coloring in result.hidden { coloring.arms == selected.arms }
+      }
+    }
+  }
+
   design = Design { florets: options.florets, angle: options.angle, growth: options.growth }
   all_cells = cells.find(design.place_florets())
   all_rings = rings.find(design, all_cells)
@@ -93,6 +111,21 @@ fn report_bad_option(e: cli.Error) -> u8 {
 }
 
 fn main() -> u8 {
+  // A warning comes only after the whole output is written, and the run still succeeds.
+  claim before io.print_error(_) { io.save_or_print returned _ }
+  claim if io.print_error called { result == 0 }
+
+  // There's one for each hidden family, in order, and no other.
+  claim before io.print_error(line) {
+    last make_output returned output
+      and io.print_error.calls.size < output.hidden.size
+      and line == warning(output.hidden[io.print_error.calls.size])
+  }
+
+  claim every make_output returned output {
+    if result == 0 { io.print_error.calls.size == output.hidden.size }
+  }
+
   options = cli.read<Options>("medallion") catch e { return report_bad_option(e) }
   output = make_output(options) catch refusal {
     return io.report(2, "medallion: {system.unquoted_line(refusal.message())}")
