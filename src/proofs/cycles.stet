@@ -55,6 +55,8 @@ proof fn same_bearing_is_far(arms: Size, turns: Size, first: Int, second: Int) {
   spec steps = second - first
   spec common = arms.gcd(turns)
   spec found = euclid(arms, turns)
+
+  // `arms` divides both `steps * turns` and `steps * arms`.
   division_is_unique(steps * turns, arms, second * turns / arms - first * turns / arms, 0)
   division_is_unique(steps * arms, arms, steps, 0)
   divides_euclid(arms, turns, steps, arms)
