@@ -11,6 +11,8 @@ test "$(grep -c ' d="M[-0-9. ]*A.*L.*L.*Z"' head.svg)" = 100000
 
 # This is the largest count that's accepted.
 "$PROGRAM" -n 1000000 --report | grep -q -- '-999999 '
+test "$("$PROGRAM" -n 1000000 --arms 1597 --arms 987:- 2>warning.txt | grep -c 'id="floret-')" = 1000000
+test "$(cat warning.txt)" = 'medallion: warning: the 987-arm family colors no scale'
 
 # Diagonal rays are the slowest kind to search.
 "$PROGRAM" -n 100000 -a 45 --report | grep -q -- '-99999 .* 8 (100%)'
