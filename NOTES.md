@@ -4,7 +4,8 @@
 None.
 
 ## Rules that must always hold
-1. Every floret appears exactly once in the picture.
+1. Every floret appears exactly once in the picture, the template and the list, with the same shape
+   and enamel in each.
 2. The scales fit: none overlaps another or leaves the medallion.
 3. Two florets are neighbors only if their cells really share a border, at any angle.
 4. Every spiral count is the index difference of real neighbors, and is never assumed from the
@@ -13,9 +14,11 @@ None.
    seam where the cycle meets itself.
 6. A family gives one color to the whole of an arm, and its colors follow each other around the head
    in the order that I gave.
-7. When a picture is made, every family that I select either colors a scale or is named in a warning,
-   and never both.
-8. A warning never changes the picture or the exit status, and never appears in the SVG.
+7. When a picture, a template or a list is made, every family that I select either colors a scale or
+   is named in a warning, and never both.
+8. A warning never changes the output or the exit status, and never appears in the SVG or the list.
+9. With `--wall`, the metal between two scales is never thinner than I asked, to within 0.001 mm, as
+   written in the picture and the template.
 
 ## Other rules
 - Florets are numbered from 0 at the center. Floret 0 is straight above the center, and a positive
@@ -25,7 +28,23 @@ None.
   240 sides around the head. Florets whose cells would only meet beyond it aren't neighbors.
 - Nor are florets whose cells only meet at a corner. A border that's shorter than a ten-billionth of
   the head's radius counts as a corner.
-- A scale fills over half of its cell. It doesn't taper, so in a sliver it leaves the thin end bare.
+- Without `--wall`, a scale fills over half of its cell. It doesn't taper, so in a sliver it leaves
+  the thin end bare.
+- With `--wall`, a scale is all that the cutter can clear while staying half a wall from every side
+  of its cell, including the rim. Cells, neighbors and colors are the same as without it.
+- A floret has room if its cell holds a circle wider than the wall plus the cutter. One that's
+  exactly as wide isn't enough. If any floret has no room, the run is refused. The message counts
+  them, and gives the smallest whole diameter at which all have room, unless that's over 1000.
+- Bad options are refused first, then `--arms`, and then a lack of room.
+- `--wall`, `--cutter`, `--template` and `--enamels` need a `--diameter` from 1 to 1000. Without
+  them, it may be anything over 0.
+- `--report` checks that `--wall` and `--cutter` are from 0.05 to 10, and otherwise ignores them. So
+  there they need no `--diameter`, and `--cutter` needs no `--wall`.
+- An enamel is a color that some scale has, whether from a family, a blend or the ground. The one
+  with most scales is number 1, and ties go to the lower hex code. Areas include the rounded
+  corners, and the total is summed before rounding.
+- The template faces the same way as the picture. Its groups are in the list's order, and its labels
+  are the list's numbers.
 - A ring is one floret wide, and the last takes up to half a ring more. A border counts in the ring
   of its later floret.
 - Within about four rings of the rim, a border is measured as it would be if the head grew on, so
@@ -52,9 +71,9 @@ None.
 - A family colors a scale when the scale takes its color from that family, and one scale is enough.
   It doesn't count that another family, or the ground, has the same color.
 - Each family in `--arms` that colors no scale gets one warning on standard error, in the order
-  given, once the picture is printed or saved. It suggests a gap only if the cycle has none. The
+  given, once the output is printed or saved. It suggests a gap only if the cycle has none. The
   families that are colored by default get no warning. If I send both streams to one place, as with
-  `2>&1`, the warnings follow the end of the SVG.
+  `2>&1`, the warnings follow the end of the output.
 - `--report` ignores the options for colors, including `--arms`, so it gives no warning.
 - The floret count is from 1 to 1000000, also with `--report`. Any other whole number, however
   long, is a bad option, and the message gives that range.
