@@ -1,6 +1,8 @@
 import colors
 import ./angle { Angle }
+import ./geometry { Point }
 import ./growth { Design, FloretCount, Growth }
+import ./polygon { Polygon }
 
 pub fn design(florets: FloretCount, angle_text: Str, growth_factor: Growth) -> Design {
   turn = Angle.read(angle_text) else panic("the test's angle is valid")
@@ -23,6 +25,39 @@ pub fn Sample.design(self) -> Design {
   }
 
   design(@florets, angle_text, F64(@growth_tenths) / 10.0)
+}
+
+// A head to make as a real piece, with lengths in hundredths of a millimeter.
+pub data Job { sample: Sample, size: JobSize, wall_size: JobWidth, cutter_size: JobWidth }
+pub type JobSize = Int where 100 <= it <= 100_000
+pub type JobWidth = Int where 5 <= it <= 1000
+
+pub fn Job.diameter(self) -> F64 { F64(@size) / 100.0 }
+pub fn Job.wall(self) -> F64 { F64(@wall_size) / 100.0 }
+pub fn Job.cutter(self) -> F64 { F64(@cutter_size) / 100.0 }
+
+// A slow model, which cuts no polygon. Returns the width of the widest circle in a cell. Such a
+// circle touches three sides, so this tries the one that touches each three.
+pub fn widest_circle(cell: Polygon) -> F64 {
+  var radius = 0.0
+  for i, a in cell.sides {
+    for j, b in cell.sides[..i] {
+      for c in cell.sides[..j] {
+        // The center is as far from b and c as it is from a.
+        (u, v) = (b.normal.minus(a.normal), c.normal.minus(a.normal))
+        (p, q) = (-b.height_of(a.start), -c.height_of(a.start))
+        determinant = u.x * v.y - u.y * v.x
+        if determinant == 0.0 { continue }
+        step = Point { x: p * v.y - q * u.y, y: q * u.x - p * v.x }.times(1.0 / determinant)
+        center = a.start.plus(step)
+        if cell.sides.all(side => -side.height_of(center) > radius) {
+          radius = cell.sides.map(side => -side.height_of(center)).min() else panic("it has sides")
+        }
+      }
+    }
+  }
+
+  2.0 * radius
 }
 
 // Returns this many different colors.

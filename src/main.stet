@@ -8,11 +8,13 @@ import ./cycles { Coloring }
 import ./growth { Design, FloretCount, Growth }
 import ./painting
 import ./palette { Palette }
+import ./piece { Diameter }
 import ./report
 import ./rings
 import ./scales
 import ./selection { Selection }
 import ./svg
+import ./walls { Cut, Width }
 
 type Opaque = colors.Color where it.alpha() == 255, "must be opaque"
 
@@ -28,8 +30,24 @@ data Options {
   // the color of the bezel, and of the bed under the scales
   metal: Opaque = colors.rgb(0xc9, 0xa0, 0x4a),
   diameter: svg.Millimeters?,  // the medallion's real width, bezel and all
-  report: Bool,                // describe the spiral families instead of drawing
-  out: cli.File?,              // save to FILE instead of printing
+  wall: Width?,  // the metal to leave between scales, from 0.05 to 10
+  cutter: Width?,  // the round cutter's diameter for --wall, from 0.05 to 10 (0.5 by default)
+  report: Bool,  // describe the spiral families instead of drawing
+  out: cli.File?,  // save to FILE instead of printing
+}
+  where report or cutter is none or wall is not none or is_real_size(diameter),
+    "--cutter needs --wall, and a --diameter from 1 to 1000",
+    report or cutter is none or wall is not none, "--cutter needs --wall",
+    report or wall is none or is_real_size(diameter), "--wall needs a --diameter from 1 to 1000"
+
+fn is_real_size(diameter: svg.Millimeters?) -> Bool {
+  diameter is some(size) and Diameter.of(size) is not none
+}
+
+fn Options.real_size(self) -> Diameter {
+  require is_real_size(@diameter)
+
+  @diameter else panic("it has a diameter")
 }
 
 Options is cli.Cli {
@@ -41,6 +59,8 @@ Options is cli.Cli {
   ground as "--ground COLOR",
   metal as "--metal COLOR",
   diameter as "--diameter MM",
+  wall as "--wall MM",
+  cutter as "--cutter MM",
   out as "-o --out FILE"
 }
 
@@ -48,8 +68,9 @@ Options is cli.Cli {
 data Output { text: Text, hidden: List<Coloring> = [] }
 
 fn make_output(options: Options) -> Output {
-  // Only the jeweler's own selections can be refused, and never the ones that are made for her.
-  claim if options.report or options.arms.is_empty() { succeeds }
+  // Only the jeweler's own selections and walls can be refused, and never what's chosen for her.
+  claim if options.report or (options.arms.is_empty() and options.wall is none) { succeeds }
+  claim if options.arms.is_empty() { succeeds or fails walls.NoRoom }
 
   // No picture is made from a cycle that doesn't divide its arms.
   claim if succeeds and not options.report {
@@ -89,8 +110,16 @@ fn make_output(options: Options) -> Output {
   found = all_rings.flat_map(ring => ring.families.map(family => family.arms))
   colorings = selection.colorings(selections, found, options.palette, design.angle)
   painted = painting.paint(design, all_cells, colorings, options.ground)
+  scale_colors = painted.map(paint => paint.color)
+  all_scales = if options.wall is some(wall) {
+    cut = Cut { wall, cutter: options.cutter else walls.default_cutter }
+    walls.fit(all_cells, scale_colors, cut, options.real_size())
+  } else {
+    scales.fit(all_cells, scale_colors)
+  }
+
   mount = svg.Mount { metal: options.metal, diameter: options.diameter }
-  text = svg.picture(scales.fit(all_cells, painted.map(paint => paint.color)), mount).xml()
+  text = svg.picture(all_scales, mount).xml()
   if options.arms.is_empty() { return Output { text } }
   Output { text, hidden: painting.hidden(colorings, painted) }
 }
@@ -128,7 +157,12 @@ fn main() -> u8 {
 
   options = cli.read<Options>("medallion") catch e { return report_bad_option(e) }
   output = make_output(options) catch refusal {
-    return io.report(2, "medallion: {system.unquoted_line(refusal.message())}")
+    message = match refusal {
+      selection.Refusal(reason) => reason.message()
+      walls.NoRoom(reason) => reason.message()
+    }
+
+    return io.report(2, "medallion: {system.unquoted_line(message)}")
   }
 
   io.save_or_print(options.out?.path(), add => add(output.text)) catch e {

@@ -13,7 +13,17 @@ fn refusal(message: Str) -> CommandResult {
 
 fn options_for(head: Design) -> Options {
   Design { florets, angle, growth } = head
-  Options { florets, angle, growth, arms: [], diameter: none, report: false, out: none }
+  Options {
+    florets,
+    angle,
+    growth,
+    arms: [],
+    diameter: none,
+    wall: none,
+    cutter: none,
+    report: false,
+    out: none,
+  }
 }
 
 test "every floret is in the picture exactly once" with scenarios {
@@ -369,5 +379,71 @@ test "the mount has the given metal and size, and each enamel that's used is def
     for option in ["--diameter 0", "--diameter inf", "--metal transparent", "--ground tael"] {
       expect run_command(option).exit_code == 2
     }
+  })
+}
+
+fn bad_option(message: Str) -> CommandResult { refusal("{message} (see --help)") }
+
+test "a wall or a cutter that's out of range is refused, even with a report" with scenarios {
+  option = each("--wall", "--cutter")
+  width = each("0.049", "10.01", "0", "-1")
+  rest = each("--diameter 45 -o a.svg", "--report")
+  with_tool(() => {
+    expect run_command("{option} {width} {rest}") == bad_option("{option}: must be from 0.05 to 10")
+    expect run_command("{option} nan {rest}").exit_code == 2
+    expect read_file("a.svg") is none
+  })
+}
+
+test "an option that's missing is named, and nothing is written" with scenarios {
+  (arguments, message) = each(
+    ("--wall 0.3", "--wall needs a --diameter from 1 to 1000"),
+    ("--wall 0.3 --cutter 1 --diameter 0.99", "--wall needs a --diameter from 1 to 1000"),
+    ("--wall 0.3 --diameter 1000.01", "--wall needs a --diameter from 1 to 1000"),
+    ("--cutter 0.5 --diameter 45", "--cutter needs --wall"),
+    ("--cutter 0.5", "--cutter needs --wall, and a --diameter from 1 to 1000"),
+  )
+  with_tool(() => {
+    expect run_command("{arguments} --arms 999 -o a.svg") == bad_option(message)
+    expect read_file("a.svg") is none
+  })
+}
+
+test "the ends of each range are accepted, and a plain picture may be any size" with scenarios {
+  arguments = each(
+    "--diameter 1 --wall 0.05 --cutter 0.05",
+    "--diameter 1000 --wall 10 --cutter 10",
+    "--diameter 0.5",
+    "--diameter 5000",
+  )
+  with_tool(() => {
+    expect run_command("-n 5 {arguments} -o a.svg") == CommandResult {}
+  })
+}
+
+test "the report ignores a wall and a cutter that are in range" with scenarios {
+  arguments = each("--wall 0.3", "--cutter 1", "--wall 10 --diameter 1", "--wall 1 --diameter 5000")
+  with_tool(() => {
+    expect run_command("-n 30 --report {arguments}") == run_command("-n 30 --report")
+  })
+}
+
+test "a head with no room is refused, after its arms, with no output or warning" with scenarios {
+  with_tool(() => {
+    expect run_command("--diameter 35 --wall 0.3 --arms 34:- -o a.svg")
+      == refusal("no room for this wall and cutter in 138 of 800 florets")
+    expect run_command("--diameter 35 --wall 0.3 --arms 999 -o a.svg")
+      == refusal("this head has no 999-arm family (see --report)")
+    expect read_file("a.svg") is none
+  })
+}
+
+test "a wall changes no color, and the cutter is 0.5 mm by default" with scenarios {
+  with_tool(() => {
+    head = "-n 200 --arms 34:red,- --arms 21 --diameter 45"
+    picture = run_command("{head} --wall 0.3").stdout
+    expect floret_colors(picture) == floret_colors(run_command(head).stdout)
+    expect picture == run_command("{head} --wall 0.3 --cutter 0.5").stdout
+    expect picture != run_command("{head} --wall 0.3 --cutter 0.6").stdout
   })
 }

@@ -1,0 +1,9 @@
+// The size of the real piece, in millimeters.
+
+// The medallion's whole width, bezel and all.
+pub type Diameter = F64 where 1.0 <= it <= 1000.0
+
+// Returns the radius of the head inside the bezel, which is the unit of all the geometry.
+pub fn head_radius(diameter: Diameter) -> F64 { diameter / 2.0 * 100.0 / 109.0 }
+
+expect head_radius(109.0) == 50.0

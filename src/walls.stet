@@ -1,0 +1,45 @@
+// Fits the scales that a round cutter can clear, leaving a wall of metal between them.
+import colors { Color }
+import ./piece { Diameter }
+import ./polygon { Polygon }
+import ./scales { Scale }
+
+// A circle that fits its cell exactly has no room. This part of the head's radius keeps rounding
+// from deciding that.
+const least_clearance = 1e-12
+
+pub type Width = F64 where 0.05 <= it <= 10.0, "must be from 0.05 to 10"
+
+pub const default_cutter: Width = 0.5
+
+// The wall's thickness and the cutter's diameter, in millimeters.
+pub data Cut { wall: Width, cutter: Width }
+
+// `cramped` of the head's `florets` have no room.
+pub data NoRoom { cramped: Size, florets: Size }
+
+pub fn fit(cells: [Polygon], painted: [Color], cut: Cut, diameter: Diameter) -> List<Scale> {
+  require painted.size == cells.size
+
+  margin = cut.wall / 2.0 / piece.head_radius(diameter)
+  rounding = cut.cutter / 2.0 / piece.head_radius(diameter)
+  fitted = List.filled_by(cells.size, floret => {
+    core = cut.core_in(cells[floret], diameter)
+    Scale { floret, core, rounding, margin, color: painted[floret] }
+  })
+
+  cramped = fitted.count(scale => not is_roomy(scale.core))
+  if cramped > 0 { fail NoRoom { cramped, florets: cells.size } }
+  fitted
+}
+
+// Returns where the cutter's center can go in this cell.
+fn Cut.core_in(self, cell: Polygon, diameter: Diameter) -> Polygon {
+  cell.inset((@wall + @cutter) / 2.0 / piece.head_radius(diameter) + least_clearance)
+}
+
+fn is_roomy(core: Polygon) -> Bool { core.area() > 0.0 }
+
+pub fn NoRoom.message(self) -> Text {
+  "no room for this wall and cutter in {@cramped} of {@florets} florets"
+}

@@ -1,0 +1,38 @@
+import ./cells
+import ./helpers { Job, design, widest_circle }
+
+fn fit_plain(all_cells: [Polygon], cut: Cut, diameter: Diameter) -> List<Scale> {
+  fit(all_cells, List.filled(all_cells.size, colors.rgb(0, 0, 0)), cut, diameter)
+}
+
+test "a head is refused just when a slow model finds florets with no room" (job: Job) {
+  set_time_limit(120s)
+  all_cells = cells.find(job.sample.design().place_florets())
+  cut = Cut { wall: job.wall(), cutter: job.cutter() }
+  widths = all_cells.map(cell => widest_circle(cell) * job.diameter() * 50.0 / 109.0)
+  cramped = widths.count(width => width < cut.wall + cut.cutter + 1e-9)
+  _ = fit_plain(all_cells, cut, job.diameter()) catch refusal {
+    expect refusal.cramped == cramped and refusal.florets == all_cells.size and cramped > 0
+    return
+  }
+
+  expect cramped == 0
+}
+
+// One floret's cell is the whole head, which is 100/109 of the diameter.
+test "a circle that fits exactly has no room, and a slightly smaller one has" {
+  (diameter, wall, cutter) =
+    each((1.09, 0.5, 0.5), (10.9, 5.0, 5.0), (3.27, 0.3, 2.7), (21.8, 10.0, 10.0), (7.63, 6.9, 0.1))
+  all_cells = cells.find(design(1, "golden", 1.0).place_florets())
+  expect fit_plain(all_cells, Cut { wall, cutter }, diameter) fails NoRoom { cramped: 1, .. }
+  expect fit_plain(all_cells, Cut { wall: wall - 1e-8, cutter }, diameter) succeeds
+}
+
+test "in a square cell, a scale is a square with the cutter's corners" {
+  [scale] = fit_plain([polygon.around_unit_circle(4)], Cut { wall: 2.0, cutter: 8.0 }, 109.0)
+    else panic("one cell has one scale")
+
+  // The cell is 100 mm wide, and the cutter's center stays 1 + 4 mm from each side.
+  expect scale.core.sides.size == 4 and (scale.core.area() * 2500.0).is_near(90.0 * 90.0, 1e-6)
+  expect (scale.rounding * 50.0).is_near(4.0, 1e-12) and (scale.margin * 50.0).is_near(1.0, 1e-12)
+}
