@@ -428,10 +428,14 @@ test "the report ignores a wall and a cutter that are in range" with scenarios {
   })
 }
 
+const no_room = "no room for this wall and cutter in"
+
 test "a head with no room is refused, after its arms, with no output or warning" with scenarios {
   with_tool(() => {
     expect run_command("--diameter 35 --wall 0.3 --arms 34:- -o a.svg")
-      == refusal("no room for this wall and cutter in 138 of 800 florets")
+      == refusal("{no_room} 138 of 800 florets (a diameter of 43 mm would do)")
+    expect run_command("--diameter 1000 --wall 10 --cutter 10 -n 5000 -o a.svg")
+      == refusal("{no_room} 5000 of 5000 florets")
     expect run_command("--diameter 35 --wall 0.3 --arms 999 -o a.svg")
       == refusal("this head has no 999-arm family (see --report)")
     expect read_file("a.svg") is none

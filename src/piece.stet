@@ -1,5 +1,7 @@
 // The size of the real piece, in millimeters.
 
+pub const largest_diameter = 1000
+
 // The medallion's whole width, bezel and all.
 pub type Diameter = F64 where 1.0 <= it <= 1000.0
 

@@ -15,8 +15,8 @@ pub const default_cutter: Width = 0.5
 // The wall's thickness and the cutter's diameter, in millimeters.
 pub data Cut { wall: Width, cutter: Width }
 
-// `cramped` of the head's `florets` have no room.
-pub data NoRoom { cramped: Size, florets: Size }
+// `cramped` of the head's `florets` have no room. All of them have at the diameter `enough`.
+pub data NoRoom { cramped: Size, florets: Size, enough: Int? }
 
 pub fn fit(cells: [Polygon], painted: [Color], cut: Cut, diameter: Diameter) -> List<Scale> {
   require painted.size == cells.size
@@ -29,8 +29,33 @@ pub fn fit(cells: [Polygon], painted: [Color], cut: Cut, diameter: Diameter) -> 
   })
 
   cramped = fitted.count(scale => not is_roomy(scale.core))
-  if cramped > 0 { fail NoRoom { cramped, florets: cells.size } }
+  if cramped > 0 {
+    fail NoRoom { cramped, florets: cells.size, enough: cut.smallest_diameter(cells) }
+  }
+
   fitted
+}
+
+// Returns the smallest whole diameter at which every floret has room, if any that's allowed will
+// do.
+fn Cut.smallest_diameter(self, cells: [Polygon]) -> Int? {
+  // Each search starts at the cell that stopped the last one, since those before it had room even
+  // then. So all the searches together go through the head only about twice.
+  var cramped: Size = 0
+  for whole in 1..=piece.largest_diameter {
+    diameter: Diameter = F64(whole)
+    if @first_cramped(cells[cramped..], diameter) is some(at) {
+      cramped += at
+    } else {
+      cramped = @first_cramped(cells[..cramped], diameter) else return whole
+    }
+  }
+
+  none
+}
+
+fn Cut.first_cramped(self, cells: [Polygon], diameter: Diameter) -> Size? {
+  cells.find_where(cell => not is_roomy(@core_in(cell, diameter)))
 }
 
 // Returns where the cutter's center can go in this cell.
@@ -41,5 +66,6 @@ fn Cut.core_in(self, cell: Polygon, diameter: Diameter) -> Polygon {
 fn is_roomy(core: Polygon) -> Bool { core.area() > 0.0 }
 
 pub fn NoRoom.message(self) -> Text {
-  "no room for this wall and cutter in {@cramped} of {@florets} florets"
+  hint: Text = if @enough is some(whole) { " (a diameter of {whole} mm would do)" } else { "" }
+  "no room for this wall and cutter in {@cramped} of {@florets} florets{hint}"
 }

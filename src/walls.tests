@@ -5,7 +5,7 @@ fn fit_plain(all_cells: [Polygon], cut: Cut, diameter: Diameter) -> List<Scale> 
   fit(all_cells, List.filled(all_cells.size, colors.rgb(0, 0, 0)), cut, diameter)
 }
 
-test "a head is refused just when a slow model finds florets with no room" (job: Job) {
+test "a slow model finds the same cramped florets, and the same diameter that would do" (job: Job) {
   set_time_limit(120s)
   all_cells = cells.find(job.sample.design().place_florets())
   cut = Cut { wall: job.wall(), cutter: job.cutter() }
@@ -13,6 +13,9 @@ test "a head is refused just when a slow model finds florets with no room" (job:
   cramped = widths.count(width => width < cut.wall + cut.cutter + 1e-9)
   _ = fit_plain(all_cells, cut, job.diameter()) catch refusal {
     expect refusal.cramped == cramped and refusal.florets == all_cells.size and cramped > 0
+    narrowest = widths.min() else panic("there's a floret")
+    enough = (job.diameter() * (cut.wall + cut.cutter + 1e-9) / narrowest).floor() + 1.0
+    expect refusal.enough == enough.to_int(1, 1000)
     return
   }
 
@@ -26,6 +29,21 @@ test "a circle that fits exactly has no room, and a slightly smaller one has" {
   all_cells = cells.find(design(1, "golden", 1.0).place_florets())
   expect fit_plain(all_cells, Cut { wall, cutter }, diameter) fails NoRoom { cramped: 1, .. }
   expect fit_plain(all_cells, Cut { wall: wall - 1e-8, cutter }, diameter) succeeds
+}
+
+// The first head's cells shrink toward the rim, and the second's grow.
+test "the diameter that's suggested is accepted, and a millimeter less isn't" {
+  all_cells = cells.find(design(3_000, "golden", each(0.1, 10.0)).place_florets())
+  cut = Cut { wall: 0.3, cutter: 0.5 }
+  whole = cut.smallest_diameter(all_cells) else panic("some diameter will do")
+  expect fit_plain(all_cells, cut, F64(whole)) succeeds
+  expect fit_plain(all_cells, cut, F64(whole - 1)) fails NoRoom { .. }
+}
+
+test "a diameter of 1000 is suggested, and one of 1001 isn't" {
+  (needed, enough) = each<(F64, Int?)>((0.5, 1), (999.5, 1000), (1000.5, none))
+  cell = polygon.around_unit_circle(4).inset(1.0 - 0.109 / needed)
+  expect Cut { wall: 0.05, cutter: 0.05 }.smallest_diameter([cell]) == enough
 }
 
 test "in a square cell, a scale is a square with the cutter's corners" {
