@@ -60,6 +60,22 @@ pub fn widest_circle(cell: Polygon) -> F64 {
   2.0 * radius
 }
 
+pub fn distance_to_outline(core: Polygon, point: Point) -> F64 {
+  var nearest = F64.infinity()
+  for at, side in core.sides {
+    step = core.side_after(at).start.minus(side.start)
+    along = if step.length() == 0.0 {
+      0.0
+    } else {
+      point.minus(side.start).dot(step) / step.dot(step)
+    }
+
+    nearest = min(nearest, point.distance(side.start.plus(step.times(along.clamp(0.0, 1.0)))))
+  }
+
+  nearest
+}
+
 // Returns this many different colors.
 pub fn grays(count: Size) -> List<colors.Color?> {
   List.filled_by(count, level => colors.rgb(u8(level), u8(level), u8(level)))

@@ -118,7 +118,12 @@ fn make_output(options: Options) -> Output {
     scales.fit(all_cells, scale_colors)
   }
 
-  mount = svg.Mount { metal: options.metal, diameter: options.diameter }
+  mount = svg.Mount {
+    metal: options.metal,
+    diameter: options.diameter,
+    has_walls: options.wall is not none,
+  }
+
   text = svg.picture(all_scales, mount).xml()
   if options.arms.is_empty() { return Output { text } }
   Output { text, hidden: painting.hidden(colorings, painted) }

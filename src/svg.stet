@@ -1,7 +1,7 @@
 // Writes the medallion as SVG.
 import colors { Color }
 import markup
-import ./geometry { Point }
+import ./outlines
 import ./palette
 import ./scales { Scale }
 
@@ -11,8 +11,9 @@ const black = colors.rgb(0, 0, 0)
 
 pub type Millimeters = F64 where 0.0 < it <= F64.max_value(), "must be more than 0"
 
-// What holds the scales. With no diameter, the picture fills the window that shows it.
-pub data Mount { metal: Color, diameter: Millimeters? }
+// What holds the scales. With no diameter, the picture fills the window that shows it. One with
+// walls is drawn exactly enough to measure them.
+pub data Mount { metal: Color, diameter: Millimeters?, has_walls: Bool = false }
 
 // The beads on the bezel are one dashed line, so that none can be mistaken for a floret. There are
 // 150 of them.
@@ -44,7 +45,7 @@ pub fn picture(all_scales: [Scale], mount: Mount) -> Html {
     </g>
     </g>
     <g id="scales">
-    {scale_elements(all_scales)}</g>
+    {scale_elements(all_scales, mount)}</g>
     </svg>
 
     """
@@ -72,38 +73,23 @@ fn enamels(all_scales: [Scale]) -> List<Html> {
 
 fn enamel_id(color: Color) -> Text { "enamel-{palette.hex(color).trim_prefix("#")}" }
 
-fn scale_elements(all_scales: [Scale]) -> List<Html> {
+fn scale_elements(all_scales: [Scale], mount: Mount) -> List<Html> {
   claim result.size == all_scales.size
 
-  all_scales.map(scale => scale_element(scale))
+  all_scales.map(scale => scale_element(scale, mount))
 }
 
-fn scale_element(scale: Scale) -> Html {
+fn scale_element(scale: Scale, mount: Mount) -> Html {
   id = enamel_id(scale.color)
-  "<path id=\"floret-{scale.floret}\" fill=\"url(#{id})\" d=\"{outline(scale)}\"/>\n"
+  "<path id=\"floret-{scale.floret}\" fill=\"url(#{id})\" d=\"{outline(scale, mount)}\"/>\n"
 }
 
-// Goes along each side of the core, moved outward, and then round the corner to the next.
-fn outline(scale: Scale) -> Text {
-  places = decimal_places(scale)
-  radius = (scale.rounding * head_radius).to_fixed(places)
-  var path = ""
-  for at, side in scale.core.sides {
-    next = scale.core.side_after(at)
-    arc_start = coordinates(next.start.plus(side.normal.times(scale.rounding)), places)
-    arc_end = coordinates(next.start.plus(next.normal.times(scale.rounding)), places)
-    path.add("{if at == 0 { "M" } else { "L" }}{arc_start}A{radius} {radius} 0 0 1 {arc_end}")
+fn outline(scale: Scale, mount: Mount) -> Text {
+  places = if mount.has_walls and mount.diameter is some(diameter) {
+    outlines.exact_places(scale, head_radius, diameter)
+  } else {
+    outlines.rough_places(scale, head_radius)
   }
 
-  path + "Z"
-}
-
-// Returns enough places that rounding moves the outline by only a small part of its margin.
-fn decimal_places(scale: Scale) -> Int {
-  needed = (20.0 / (scale.margin * head_radius)).log10().ceil()
-  max(0, needed.to_int() else panic("a scale has a margin"))
-}
-
-fn coordinates(point: Point, places: Int) -> Text {
-  "{(point.x * head_radius).to_fixed(places)} {(point.y * head_radius).to_fixed(places)}"
+  outlines.path(scale, head_radius, places)
 }

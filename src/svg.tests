@@ -1,9 +1,12 @@
 import ./cells
 import ./cycles
-import ./helpers { Sample, design }
+import ./geometry { Point }
+import ./helpers { Sample, design, distance_to_outline }
 import ./painting
-import ./polygon { Polygon }
+import ./polygon
 import ./viewer
+
+const plain = Mount { metal: white, diameter: none }
 
 // Returns the point that each of a path's commands ends at, in a head of radius 1.
 fn points_of(path: Str) -> List<Point> {
@@ -18,7 +21,7 @@ test "as it's written, each outline stays inside its cell and the rim" (sample: 
   set_time_limit(120s)
   all_cells = cells.find(sample.design().place_florets())
   for scale in scales.fit(all_cells, List.filled(all_cells.size, colors.rgb(0, 0, 0))) {
-    points = points_of(outline(scale))
+    points = points_of(outline(scale, plain))
     expect points.size == 2 * scale.core.sides.size
     for point in points {
       expect point.length() < 1.0001
@@ -27,29 +30,13 @@ test "as it's written, each outline stays inside its cell and the rim" (sample: 
   }
 }
 
-fn distance_to_outline(core: Polygon, point: Point) -> F64 {
-  var nearest = F64.infinity()
-  for at, side in core.sides {
-    step = core.side_after(at).start.minus(side.start)
-    along = if step.length() == 0.0 {
-      0.0
-    } else {
-      point.minus(side.start).dot(step) / step.dot(step)
-    }
-
-    nearest = min(nearest, point.distance(side.start.plus(step.times(along.clamp(0.0, 1.0)))))
-  }
-
-  nearest
-}
-
 // An arc of nearly half a circle is the least exact, since a small error in its ends moves its
 // center a long way.
 test "all along its arcs, an outline keeps the same distance from its core" (sample: Sample) {
   set_time_limit(120s)
   all_cells = cells.find(sample.design().place_florets())
   for scale in scales.fit(all_cells, List.filled(all_cells.size, colors.rgb(0, 0, 0))) {
-    for point in viewer.trace_path(outline(scale)) {
+    for point in viewer.trace_path(outline(scale, plain)) {
       distance = distance_to_outline(scale.core, point.times(1.0 / head_radius))
       expect distance.is_near(scale.rounding, 0.8 * scale.margin)
     }
@@ -59,7 +46,7 @@ test "all along its arcs, an outline keeps the same distance from its core" (sam
 test "a square core is drawn as four quarter circles" {
   core = polygon.around_unit_circle(4).inset(0.5)
   scale = Scale { floret: 0, core, rounding: 0.1, margin: 0.05, color: black }
-  expect outline(scale)
+  expect outline(scale, plain)
     == "M778 -71A100 100 0 0 1 778 71L71 778A100 100 0 0 1 -71 778"
       + "L-778 71A100 100 0 0 1 -778 -71L-71 -778A100 100 0 0 1 71 -778Z"
 }
@@ -76,6 +63,6 @@ test "a cycle as long as the head is large doesn't slow the picture, with or wit
   coloring = cycles.fit(cycle, count, head.angle) else panic("it fits")
   all_cells = List.filled(count, polygon.around_unit_circle(3))
   painted = painting.paint(head, all_cells, [coloring], black).map(paint => paint.color)
-  drawn = picture(scales.fit(all_cells, painted), Mount { metal: white, diameter: none }).xml()
+  drawn = picture(scales.fit(all_cells, painted), plain).xml()
   expect drawn.count("id=\"floret-") == count
 }

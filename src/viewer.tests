@@ -88,6 +88,17 @@ pub fn trace_path(path: Str) -> List<Point> {
   points
 }
 
+pub data Arc { from: Point, to: Point, radius: F64 }
+
+// Returns the arcs of a path in which they take turns with straight lines.
+pub fn arcs_of(path: Str) -> List<Arc> {
+  path.trim_prefix("M").trim_suffix("Z").split('L').map(part => {
+    [x, y, radius, _, _, _, _, end_x, end_y] =
+      numbers(part.replace("A", " ")) else panic("{part} isn't one arc")
+    Arc { from: Point { x, y }, to: Point { x: end_x, y: end_y }, radius }
+  })
+}
+
 fn trace_arc(
   from: Point,
   to: Point,
