@@ -5,6 +5,7 @@ import system
 import ./angle { Angle }
 import ./cells
 import ./cycles { Coloring }
+import ./enamels
 import ./growth { Design, FloretCount, Growth }
 import ./painting
 import ./palette { Palette }
@@ -33,12 +34,15 @@ data Options {
   wall: Width?,  // the metal to leave between scales, from 0.05 to 10
   cutter: Width?,  // the round cutter's diameter for --wall, from 0.05 to 10 (0.5 by default)
   report: Bool,  // describe the spiral families instead of drawing
+  enamels: Bool,  // list the enamels and their areas instead of drawing
   out: cli.File?,  // save to FILE instead of printing
 }
-  where report or cutter is none or wall is not none or is_real_size(diameter),
+  where not (report and enamels), "only one of --report and --enamels may be given",
+    report or cutter is none or wall is not none or is_real_size(diameter),
     "--cutter needs --wall, and a --diameter from 1 to 1000",
     report or cutter is none or wall is not none, "--cutter needs --wall",
-    report or wall is none or is_real_size(diameter), "--wall needs a --diameter from 1 to 1000"
+    report or wall is none or is_real_size(diameter), "--wall needs a --diameter from 1 to 1000",
+    not enamels or is_real_size(diameter), "--enamels needs a --diameter from 1 to 1000"
 
 fn is_real_size(diameter: svg.Millimeters?) -> Bool {
   diameter is some(size) and Diameter.of(size) is not none
@@ -79,7 +83,7 @@ fn make_output(options: Options) -> Output {
     }
   }
 
-  // Only her own selections are warned of, and only with a picture.
+  // Only her own selections are warned of, and never with a report.
   claim if succeeds and (options.report or options.arms.is_empty()) { result.hidden.is_empty() }
   claim if succeeds {
     every coloring in result.hidden {
@@ -118,15 +122,16 @@ fn make_output(options: Options) -> Output {
     scales.fit(all_cells, scale_colors)
   }
 
-  mount = svg.Mount {
-    metal: options.metal,
-    diameter: options.diameter,
-    has_walls: options.wall is not none,
-  }
-
-  text = svg.picture(all_scales, mount).xml()
+  text = present(all_scales, options)
   if options.arms.is_empty() { return Output { text } }
   Output { text, hidden: painting.hidden(colorings, painted) }
+}
+
+fn present(all_scales: [scales.Scale], options: Options) -> Text {
+  if options.enamels { return enamels.describe(all_scales, options.real_size()) }
+  has_walls = options.wall is not none
+  mount = svg.Mount { metal: options.metal, diameter: options.diameter, has_walls }
+  svg.picture(all_scales, mount).xml()
 }
 
 fn warning(hidden: Coloring) -> Text {

@@ -22,6 +22,7 @@ fn options_for(head: Design) -> Options {
     wall: none,
     cutter: none,
     report: false,
+    enamels: false,
     out: none,
   }
 }
@@ -395,12 +396,15 @@ test "a wall or a cutter that's out of range is refused, even with a report" wit
   })
 }
 
-test "an option that's missing is named, and nothing is written" with scenarios {
+test "an option that's missing or clashes is named, and nothing is written" with scenarios {
   (arguments, message) = each(
     ("--wall 0.3", "--wall needs a --diameter from 1 to 1000"),
     ("--wall 0.3 --cutter 1 --diameter 0.99", "--wall needs a --diameter from 1 to 1000"),
     ("--wall 0.3 --diameter 1000.01", "--wall needs a --diameter from 1 to 1000"),
     ("--cutter 0.5 --diameter 45", "--cutter needs --wall"),
+    ("--enamels", "--enamels needs a --diameter from 1 to 1000"),
+    ("--enamels --diameter 1001", "--enamels needs a --diameter from 1 to 1000"),
+    ("--diameter 45 --enamels --report", "only one of --report and --enamels may be given"),
     ("--cutter 0.5", "--cutter needs --wall, and a --diameter from 1 to 1000"),
   )
   with_tool(() => {
@@ -431,12 +435,13 @@ test "the report ignores a wall and a cutter that are in range" with scenarios {
 const no_room = "no room for this wall and cutter in"
 
 test "a head with no room is refused, after its arms, with no output or warning" with scenarios {
+  rest = each("-o a.svg", "--enamels -o a.svg")
   with_tool(() => {
-    expect run_command("--diameter 35 --wall 0.3 --arms 34:- -o a.svg")
+    expect run_command("--diameter 35 --wall 0.3 --arms 34:- {rest}")
       == refusal("{no_room} 138 of 800 florets (a diameter of 43 mm would do)")
-    expect run_command("--diameter 1000 --wall 10 --cutter 10 -n 5000 -o a.svg")
+    expect run_command("--diameter 1000 --wall 10 --cutter 10 -n 5000 {rest}")
       == refusal("{no_room} 5000 of 5000 florets")
-    expect run_command("--diameter 35 --wall 0.3 --arms 999 -o a.svg")
+    expect run_command("--diameter 35 --wall 0.3 --arms 999 {rest}")
       == refusal("this head has no 999-arm family (see --report)")
     expect read_file("a.svg") is none
   })
@@ -526,5 +531,60 @@ test "the thinnest metal in the picture is the wall that was asked for" with sce
     picture = run_command("{arguments} --diameter {diameter} --wall {wall}").stdout
     paths = viewer.read(picture).shapes.map(shape => copy shape.path)
     expect wall - 0.001 < thinnest_metal(paths) * diameter / 2180.0 < wall * 1.01
+  })
+}
+
+test "the list gives each enamel's scales, and their area inside the walls" with scenarios {
+  arguments = "-n 150 --arms 21:teal,gold,navy --diameter 37 --wall 0.3 --enamels"
+  with_tool(() => {
+    expect run_command(arguments).stdout == """
+      Enamel  Color    Scales  Area (mm2)
+      1       #000080  50      232.6
+      2       #008080  50      233.0
+      3       #ffd700  50      233.3
+      Total            150     698.9
+
+      """
+  })
+}
+
+test "with no wall, the list measures the picture's usual scales" with scenarios {
+  arguments = "-n 150 --arms 21:teal,gold,navy --diameter 35 --enamels"
+  with_tool(() => {
+    expect run_command(arguments).stdout == """
+      Enamel  Color    Scales  Area (mm2)
+      1       #000080  50      218.5
+      2       #008080  50      218.7
+      3       #ffd700  50      219.1
+      Total            150     656.3
+
+      """
+  })
+}
+
+test "a ground in the color of an arm is the same enamel" with scenarios {
+  arguments = "-n 300 -a lucas -g 1.2 --arms 18:red,-,white,-,-,- --ground white --diameter 50 --wall 0.4 --cutter 1 --enamels"
+  with_tool(() => {
+    expect run_command(arguments).stdout == """
+      Enamel  Color    Scales  Area (mm2)
+      1       #ffffff  251     921.5
+      2       #ff0000  49      180.5
+      Total            300     1102.0
+
+      """
+  })
+}
+
+test "the list follows -o, and has the picture's warnings" with scenarios {
+  arguments = "-n 450 --arms 34:red --arms 55:blue --diameter 45 --wall 0.3 --enamels"
+  with_tool(() => {
+    expect run_command("{arguments} -o list.txt")
+      == CommandResult { stderr: warning_line(55, hint) }
+    expect read_file("list.txt") == """
+      Enamel  Color    Scales  Area (mm2)
+      1       #ff0000  450     917.9
+      Total            450     917.9
+
+      """
   })
 }

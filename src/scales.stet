@@ -1,5 +1,6 @@
 // Fits a rounded scale into each cell, leaving a margin around it.
 import colors { Color }
+import math { pi }
 import ./polygon { Polygon }
 
 // These are parts of a cell's area over its perimeter. A convex cell can be inset by that much and
@@ -9,6 +10,11 @@ const rounding_part = 0.8
 
 // A scale is all that's within `rounding` of its `core`. It's `margin` from its cell's sides.
 pub data Scale { floret: Size, core: Polygon, rounding: F64, margin: F64, color: Color }
+
+// Adds to the core a strip along each side, and the corners, which make one whole disk.
+pub fn Scale.area(self) -> F64 {
+  @core.area() + @core.perimeter() * @rounding + pi * @rounding * @rounding
+}
 
 pub fn fit(cells: [Polygon], painted: [Color]) -> List<Scale> {
   require painted.size == cells.size
