@@ -15,6 +15,7 @@ import ./rings
 import ./scales
 import ./selection { Selection }
 import ./svg
+import ./template
 import ./walls { Cut, Width }
 
 type Opaque = colors.Color where it.alpha() == 255, "must be opaque"
@@ -34,14 +35,17 @@ data Options {
   wall: Width?,  // the metal to leave between scales, from 0.05 to 10
   cutter: Width?,  // the round cutter's diameter for --wall, from 0.05 to 10 (0.5 by default)
   report: Bool,  // describe the spiral families instead of drawing
+  template: Bool,  // make a flat SVG to cut from instead of the picture
   enamels: Bool,  // list the enamels and their areas instead of drawing
   out: cli.File?,  // save to FILE instead of printing
 }
-  where not (report and enamels), "only one of --report and --enamels may be given",
+  where [report, template, enamels].count(is_given => is_given) <= 1,
+    "only one of --report, --template and --enamels may be given",
     report or cutter is none or wall is not none or is_real_size(diameter),
     "--cutter needs --wall, and a --diameter from 1 to 1000",
     report or cutter is none or wall is not none, "--cutter needs --wall",
     report or wall is none or is_real_size(diameter), "--wall needs a --diameter from 1 to 1000",
+    not template or is_real_size(diameter), "--template needs a --diameter from 1 to 1000",
     not enamels or is_real_size(diameter), "--enamels needs a --diameter from 1 to 1000"
 
 fn is_real_size(diameter: svg.Millimeters?) -> Bool {
@@ -128,6 +132,7 @@ fn make_output(options: Options) -> Output {
 }
 
 fn present(all_scales: [scales.Scale], options: Options) -> Text {
+  if options.template { return template.draw(all_scales, options.real_size()).xml() }
   if options.enamels { return enamels.describe(all_scales, options.real_size()) }
   has_walls = options.wall is not none
   mount = svg.Mount { metal: options.metal, diameter: options.diameter, has_walls }

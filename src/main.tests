@@ -22,6 +22,7 @@ fn options_for(head: Design) -> Options {
     wall: none,
     cutter: none,
     report: false,
+    template: false,
     enamels: false,
     out: none,
   }
@@ -396,6 +397,8 @@ test "a wall or a cutter that's out of range is refused, even with a report" wit
   })
 }
 
+const only_one = "only one of --report, --template and --enamels may be given"
+
 test "an option that's missing or clashes is named, and nothing is written" with scenarios {
   (arguments, message) = each(
     ("--wall 0.3", "--wall needs a --diameter from 1 to 1000"),
@@ -404,7 +407,11 @@ test "an option that's missing or clashes is named, and nothing is written" with
     ("--cutter 0.5 --diameter 45", "--cutter needs --wall"),
     ("--enamels", "--enamels needs a --diameter from 1 to 1000"),
     ("--enamels --diameter 1001", "--enamels needs a --diameter from 1 to 1000"),
-    ("--diameter 45 --enamels --report", "only one of --report and --enamels may be given"),
+    ("--template", "--template needs a --diameter from 1 to 1000"),
+    ("--template --diameter 0.5", "--template needs a --diameter from 1 to 1000"),
+    ("--diameter 45 --enamels --report", only_one),
+    ("--diameter 45 --template --report", only_one),
+    ("--diameter 45 --template --enamels", only_one),
     ("--cutter 0.5", "--cutter needs --wall, and a --diameter from 1 to 1000"),
   )
   with_tool(() => {
@@ -435,7 +442,7 @@ test "the report ignores a wall and a cutter that are in range" with scenarios {
 const no_room = "no room for this wall and cutter in"
 
 test "a head with no room is refused, after its arms, with no output or warning" with scenarios {
-  rest = each("-o a.svg", "--enamels -o a.svg")
+  rest = each("-o a.svg", "--enamels -o a.svg", "--template -o a.svg", "--template")
   with_tool(() => {
     expect run_command("--diameter 35 --wall 0.3 --arms 34:- {rest}")
       == refusal("{no_room} 138 of 800 florets (a diameter of 43 mm would do)")
@@ -587,4 +594,73 @@ test "the list follows -o, and has the picture's warnings" with scenarios {
 
       """
   })
+}
+
+test "the template is the piece's real size, follows -o, and has the picture's warnings"
+    with scenarios {
+  with_tool(() => {
+    expect run_command("--diameter 43 --wall 0.3 --template -o cut.svg") == CommandResult {}
+    drawn = viewer.read_template(read_file("cut.svg") else panic("it's saved"))
+    expect drawn.size == "43mm" and drawn.reach == 21.5 and drawn.edge == 21.5
+    expect drawn.shapes.size == 800
+
+    arguments = "-n 100 --arms 34:- --diameter 42.5 --template"
+    stderr = warning_line(34, "")
+    expect run_command("{arguments} -o cut.svg") == CommandResult { stderr }
+    stdout = read_file("cut.svg") else panic("it's saved")
+    expect run_command(arguments) == CommandResult { stdout, stderr }
+  })
+}
+
+// Checks that the template has each floret of the picture once, with its color and its outline,
+// and that the list counts and measures the template's groups.
+fn expect_agreement(options: Options) {
+  pictured = viewer.read(make_output(options).text).shapes
+  drawn = viewer.read_template(make_output(Options { ..options, template: true }).text)
+  shapes = drawn.shapes.sorted_by(shape => (shape.id.size, shape.id[..]))
+  expect shapes.size == options.florets and drawn.edge == options.real_size() / 2.0
+  expect shapes.map(shape => (shape.id, shape.color))
+    == pictured.map(shape => (shape.id, shape.color))
+  millimeters = options.real_size() / 2180.0
+  for floret, shape in shapes {
+    arcs = viewer.arcs_of(shape.path)
+    pictured_arcs = viewer.arcs_of(pictured[floret].path)
+    expect arcs.size == pictured_arcs.size
+    for at, arc in pictured_arcs {
+      // With no wall, the picture is rounded by up to a hundredth of a corner's radius.
+      allowed = if options.wall is none { arcs[at].radius / 100.0 } else { 0.0005 }
+      expect arc.from.times(millimeters).distance(arcs[at].from) < allowed
+      expect arc.to.times(millimeters).distance(arcs[at].to) < allowed
+      expect (arc.radius * millimeters).is_near(arcs[at].radius, allowed)
+    }
+  }
+
+  expect_walls(shapes.map(shape => copy shape.path), 1000.0 * millimeters, options)
+  lines = make_output(Options { ..options, enamels: true }).text.lines().map(line => copy line)
+  expect lines.size == drawn.groups.size + 2 and Set.of(drawn.groups).size == drawn.groups.size
+  for at, color in drawn.groups {
+    members = shapes.filter(shape => shape.color == color)
+    [number, hex, count, area] = lines[at + 1].words().list() else panic("a row has four columns")
+    expect number == "{at + 1}" and hex == "#{color}" and count == "{members.size}"
+    listed = area.to_float() else panic("an area is a number")
+    measured = members.sum(shape => viewer.exact_area(shape.path))
+    expect listed.is_near(measured, 0.05 + measured / 1000.0)
+  }
+}
+
+test "the picture, the template and the list agree, with walls and without" (job: Job) {
+  set_time_limit(120s)
+  options = options_with_room(job)
+  expect_agreement(options)
+  expect_agreement(Options { ..options, wall: none, cutter: none })
+}
+
+test "they agree on the default head where it only just fits, and on slivers" {
+  set_time_limit(120s)
+  (head, diameter, wall) = each<(Design, F64, F64?)>(
+    (design(800, "golden", 1.8), 43.0, 0.3),
+    (design(100, "0", 1.0), 1000.0, 0.05),
+    (design(500, "45", 10.0), 1.0, none),
+  )
+  expect_agreement(Options { ..options_for(head), diameter, wall })
 }

@@ -71,7 +71,7 @@ fn enamels(all_scales: [Scale]) -> List<Html> {
   gradients
 }
 
-fn enamel_id(color: Color) -> Text { "enamel-{palette.hex(color).trim_prefix("#")}" }
+pub fn enamel_id(color: Color) -> Text { "enamel-{palette.hex(color).trim_prefix("#")}" }
 
 fn scale_elements(all_scales: [Scale], mount: Mount) -> List<Html> {
   claim result.size == all_scales.size

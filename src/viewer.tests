@@ -45,6 +45,60 @@ pub fn read(picture: Str) -> View {
   view
 }
 
+// `groups` has each enamel's six hex digits, and `shapes` is in the order that they're written.
+pub data Template { size: Text, reach: F64, edge: F64, groups: List<Text>, shapes: List<Shape> }
+
+pub fn read_template(drawing: Str) -> Template {
+  var template = Template { size: "", reach: 0.0, edge: 0.0, groups: [], shapes: [] }
+  var open = List<html.Tag>()
+  for token in html.tokens(drawing) {
+    match token {
+      :start(tag) => {
+        match (open.size, summary(tag)[..]) {
+          (0, "svg height viewbox width xmlns") => {
+            expect attribute(tag, "width") == attribute(tag, "height")
+            template.size = attribute(tag, "width")
+            template.reach = reach_of(tag)
+            expect numbers(attribute(tag, "viewbox"))[2..].all(side => side == 2.0 * template.reach)
+          }
+          (1, "circle cx cy fill id r stroke stroke-width") => {
+            expect_thin_lines(tag)
+            expect attribute(tag, "id") == "edge" and template.edge == 0.0
+            expect attribute(tag, "cx") == "0" and attribute(tag, "cy") == "0"
+            template.edge = number(attribute(tag, "r"))
+          }
+          (1, "g fill id stroke stroke-width") => {
+            expect_thin_lines(tag)
+            template.groups.push(enamel_of(tag))
+          }
+          (2, "path d id") => template.shapes.push(Shape {
+            id: attribute(tag, "id"),
+            color: enamel_of(open[1]),
+            path: attribute(tag, "d"),
+          })
+          else => panic("an unknown element")
+        }
+
+        if not tag.is_self_closing { open.push(tag) }
+      }
+      :end(name) => if open.pop()?.name != name { panic("the tags don't match") }
+      :text(_) | :comment(_) => {}
+    }
+  }
+
+  if not open.is_empty() { panic("an element isn't closed") }
+  template
+}
+
+fn expect_thin_lines(tag: html.Tag) {
+  expect attribute(tag, "fill") == "none" and attribute(tag, "stroke") == "black"
+  expect 0.0 < number(attribute(tag, "stroke-width")) <= 0.05
+}
+
+fn enamel_of(group: html.Tag) -> Text {
+  attribute(group, "id").strip_prefix("enamel-") else panic("it isn't an enamel's group")
+}
+
 fn reach_of(root: html.Tag) -> F64 {
   if attribute(root, "xmlns") != "http://www.w3.org/2000/svg" { panic("it isn't SVG") }
   [x, y, width, height] = numbers(attribute(root, "viewbox")) else panic("a view is four numbers")
@@ -97,6 +151,18 @@ pub fn arcs_of(path: Str) -> List<Arc> {
       numbers(part.replace("A", " ")) else panic("{part} isn't one arc")
     Arc { from: Point { x, y }, to: Point { x: end_x, y: end_y }, radius }
   })
+}
+
+// Returns the area inside a path of small clockwise arcs. That's the polygon of their ends, and the
+// bulge of each.
+pub fn exact_area(path: Str) -> F64 {
+  arcs = arcs_of(path)
+  bulges = arcs.sum(arc => {
+    turn = 2.0 * min(arc.from.distance(arc.to) / 2.0 / arc.radius, 1.0).asin()
+    arc.radius * arc.radius * (turn - turn.sin()) / 2.0
+  })
+
+  area_inside(arcs.flat_map(arc => [arc.from, arc.to])) + bulges
 }
 
 fn trace_arc(
