@@ -2,6 +2,7 @@
 import math { tau }
 import sim
 import server/scenarios { CommandResult, read_file, run_command }
+import ./geometry { Point }
 import ./helpers { Job, Sample, design }
 import ./viewer
 
@@ -612,6 +613,28 @@ test "the template is the piece's real size, follows -o, and has the picture's w
   })
 }
 
+// A wide font's digits take 0.64 of its size, and its line goes from 0.93 above the baseline to
+// 0.24 below. Labels are in the same order as the scales.
+fn expect_labels(drawn: viewer.Template) {
+  expect drawn.labels.size == drawn.shapes.size
+  for at, label in drawn.labels {
+    shape = drawn.shapes[at]
+    place = drawn.groups.find(shape.color) else panic("it's in a group")
+    expect label.text == "{place + 1}"
+    points = viewer.trace_path(shape.path)
+    half = 0.32 * F64(label.text.size)
+    for (x, y) in [(-half, -0.93), (half, -0.93), (-half, 0.24), (half, 0.24)] {
+      expect viewer.encloses(points, label.anchor.plus(Point { x, y }.times(label.font_size)))
+    }
+
+    // It isn't needlessly small. Area over perimeter is at most the widest circle's radius.
+    perimeter = List
+      .filled_by(points.size, step => { points[step].distance(points[(step + 1) % points.size]) })
+      .sum()
+    expect label.font_size * F64(label.text.size) > 0.5 * viewer.area_inside(points) / perimeter
+  }
+}
+
 // Checks that the template has each floret of the picture once, with its color and its outline,
 // and that the list counts and measures the template's groups.
 fn expect_agreement(options: Options) {
@@ -636,6 +659,7 @@ fn expect_agreement(options: Options) {
   }
 
   expect_walls(shapes.map(shape => copy shape.path), 1000.0 * millimeters, options)
+  expect_labels(drawn)
   lines = make_output(Options { ..options, enamels: true }).text.lines().map(line => copy line)
   expect lines.size == drawn.groups.size + 2 and Set.of(drawn.groups).size == drawn.groups.size
   for at, color in drawn.groups {
@@ -663,4 +687,14 @@ test "they agree on the default head where it only just fits, and on slivers" {
     (design(500, "45", 10.0), 1.0, none),
   )
   expect_agreement(Options { ..options_for(head), diameter, wall })
+}
+
+test "numbers of three digits fit their scales too" with scenarios {
+  cycle = List.filled_by<Text>(144, at => "#0000{at.hex(2)}").join(",")
+  with_tool(() => {
+    drawing = run_command("-n 1000 -g 1 --arms 144:{cycle} --diameter 60 --template").stdout
+    drawn = viewer.read_template(drawing)
+    expect drawn.groups.size == 144
+    expect_labels(drawn)
+  })
 }

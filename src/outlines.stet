@@ -43,8 +43,8 @@ pub fn exact_places(scale: Scale, head_radius: F64, diameter: Diameter) -> Int {
 }
 
 // Returns how many decimal places divide a unit into this many steps or more.
-fn places_for(steps: F64) -> Int {
-  max(0, steps.log10().ceil().to_int() else panic("a scale has a margin"))
+pub fn places_for(steps: F64) -> Int {
+  max(0, steps.log10().ceil().to_int() else panic("nothing that's drawn has a size of 0"))
 }
 
 fn coordinates(point: Point, places: Int) -> Text {

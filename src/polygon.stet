@@ -55,6 +55,16 @@ pub fn Polygon.perimeter(self) -> F64 {
   total
 }
 
+// Returns the average of all the points on its sides.
+pub fn Polygon.middle(self) -> Point {
+  var total = Point { x: 0.0, y: 0.0 }
+  for at, side in @sides {
+    total = total.plus(side.start.plus(@side_after(at).start).times(@side_length(at) / 2.0))
+  }
+
+  total.times(1.0 / @perimeter())
+}
+
 // Returns the part that's at least this far from every side.
 pub fn Polygon.inset(self, distance: F64) -> Polygon {
   var inner = self

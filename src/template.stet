@@ -1,6 +1,7 @@
 // Writes the flat SVG to cut from, in which one unit is a millimeter.
 import markup
 import ./enamels { Enamel }
+import ./labels
 import ./outlines
 import ./piece { Diameter }
 import ./scales { Scale }
@@ -11,13 +12,16 @@ const widest_line = 0.05
 
 pub fn draw(all_scales: [Scale], diameter: Diameter) -> Html {
   line = min(widest_line, diameter / 1000.0).round_to(3).without_exponent()
-  groups = enamels.find(all_scales).map(enamel => group(enamel, all_scales, diameter, line))
+  all_enamels = enamels.find(all_scales)
+  groups = all_enamels.map(enamel => group(enamel, all_scales, diameter, line))
   size = diameter.without_exponent()
   radius = (diameter / 2.0).without_exponent()
   """
     <svg xmlns="http://www.w3.org/2000/svg" width="{size}mm" height="{size}mm" viewBox="-{radius} -{radius} {size} {size}">
     <circle id="edge" cx="0" cy="0" r="{radius}" fill="none" stroke="black" stroke-width="{line}"/>
-    {groups}</svg>
+    {groups}<g id="labels" font-family="sans-serif" text-anchor="middle">
+    {label_elements(all_enamels, all_scales, diameter)}</g>
+    </svg>
 
     """
 }
@@ -35,4 +39,23 @@ fn scale_element(scale: Scale, diameter: Diameter) -> Html {
   head_radius = piece.head_radius(diameter)
   outline = outlines.path(scale, head_radius, outlines.exact_places(scale, head_radius, diameter))
   "<path id=\"floret-{scale.floret}\" d=\"{outline}\"/>\n"
+}
+
+fn label_elements(all_enamels: [Enamel], all_scales: [Scale], diameter: Diameter) -> List<Html> {
+  var elements = List<Html>()
+  for at, enamel in all_enamels {
+    for floret in enamel.florets {
+      elements.push(label_element("{at + 1}", all_scales[floret], piece.head_radius(diameter)))
+    }
+  }
+
+  elements
+}
+
+fn label_element(number: Str, scale: Scale, head_radius: F64) -> Html {
+  label = labels.fit(scale, number.size)
+  (anchor, size) = (label.anchor.times(head_radius), label.font_size * head_radius)
+  places = outlines.places_for(100.0 / size)
+  (x, y) = (anchor.x.to_fixed(places), anchor.y.to_fixed(places))
+  "<text x=\"{x}\" y=\"{y}\" font-size=\"{size.to_fixed(places)}\">{number}</text>\n"
 }

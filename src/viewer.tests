@@ -45,15 +45,26 @@ pub fn read(picture: Str) -> View {
   view
 }
 
+// `anchor` is the middle of the text's baseline.
+pub data Label { anchor: Point, font_size: F64, text: Text }
+
 // `groups` has each enamel's six hex digits, and `shapes` is in the order that they're written.
-pub data Template { size: Text, reach: F64, edge: F64, groups: List<Text>, shapes: List<Shape> }
+pub data Template {
+  size: Text,
+  reach: F64,
+  edge: F64,
+  groups: List<Text>,
+  shapes: List<Shape>,
+  labels: List<Label>,
+}
 
 pub fn read_template(drawing: Str) -> Template {
-  var template = Template { size: "", reach: 0.0, edge: 0.0, groups: [], shapes: [] }
+  var template = Template { size: "", reach: 0.0, edge: 0.0, groups: [], shapes: [], labels: [] }
   var open = List<html.Tag>()
   for token in html.tokens(drawing) {
     match token {
       :start(tag) => {
+        if tag.name != "text" and not template.labels.is_empty() { panic("the labels aren't last") }
         match (open.size, summary(tag)[..]) {
           (0, "svg height viewbox width xmlns") => {
             expect attribute(tag, "width") == attribute(tag, "height")
@@ -71,6 +82,15 @@ pub fn read_template(drawing: Str) -> Template {
             expect_thin_lines(tag)
             template.groups.push(enamel_of(tag))
           }
+          (1, "g font-family id text-anchor") => {
+            expect attribute(tag, "id") == "labels" and attribute(tag, "text-anchor") == "middle"
+          }
+          (2, "text font-size x y") => {
+            expect attribute(open[1], "id") == "labels"
+            anchor = Point { x: number(attribute(tag, "x")), y: number(attribute(tag, "y")) }
+            font_size = number(attribute(tag, "font-size"))
+            template.labels.push(Label { anchor, font_size, text: "" })
+          }
           (2, "path d id") => template.shapes.push(Shape {
             id: attribute(tag, "id"),
             color: enamel_of(open[1]),
@@ -82,7 +102,10 @@ pub fn read_template(drawing: Str) -> Template {
         if not tag.is_self_closing { open.push(tag) }
       }
       :end(name) => if open.pop()?.name != name { panic("the tags don't match") }
-      :text(_) | :comment(_) => {}
+      :text(words) => if open.last()?.name == "text" {
+        template.labels[template.labels.size - 1].text.add(words)
+      }
+      :comment(_) => {}
     }
   }
 
@@ -186,6 +209,21 @@ fn trace_arc(
     by = F64(step + 1) / F64(steps_per_arc) * if is_clockwise { turn } else { -turn }
     center.plus(spoke.times(by.cos())).plus(Point { x: -spoke.y, y: spoke.x }.times(by.sin()))
   })
+}
+
+// Whether the point is inside an outline, which a ray to its right then crosses an odd number of
+// times.
+pub fn encloses(points: [Point], point: Point) -> Bool {
+  var is_inside = false
+  for at, a in points {
+    b = points[(at + 1) % points.size]
+    if (a.y > point.y) != (b.y > point.y)
+        and a.x + (b.x - a.x) * (point.y - a.y) / (b.y - a.y) > point.x {
+      is_inside = not is_inside
+    }
+  }
+
+  is_inside
 }
 
 // Returns the area inside these points, which is negative if they go counterclockwise.
