@@ -80,7 +80,19 @@ fn make_output(options: Options) -> Output {
   claim if options.report or (options.arms.is_empty() and options.wall is none) { succeeds }
   claim if options.arms.is_empty() { succeeds or fails walls.NoRoom }
 
-  // No picture is made from a cycle that doesn't divide its arms.
+  // A wall that she asks for is never left out, and is cut with her own measures.
+  claim if succeeds and not options.report { (walls.fit returned _) == (options.wall is not none) }
+
+  claim before walls.fit(_, _, cut, diameter) {
+    options.wall == cut.wall
+      and (options.cutter else 0.5) == cut.cutter
+      and options.diameter == diameter
+  }
+
+  // A refusal of her arms comes before a lack of room.
+  claim before walls.fit(_, _, _, _) { selection.colorings returned _ }
+
+  // Nothing is made from a cycle that doesn't divide its arms.
   claim if succeeds and not options.report {
     every selected in options.arms {
       if selected.cycle is some(cycle) { cycle.size > 0 and selected.arms % cycle.size == 0 }

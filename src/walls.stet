@@ -18,8 +18,30 @@ pub data Cut { wall: Width, cutter: Width }
 // `cramped` of the head's `florets` have no room. All of them have at the diameter `enough`.
 pub data NoRoom { cramped: Size, florets: Size, enough: Int? }
 
+// Whether there's anywhere in this cell for the cutter to go.
+pub spec fn has_room(cell: Polygon, cut: Cut, diameter: Diameter) -> Bool {
+  is_roomy(cut.core_in(cell, diameter))
+}
+
 pub fn fit(cells: [Polygon], painted: [Color], cut: Cut, diameter: Diameter) -> List<Scale> {
   require painted.size == cells.size
+
+  // A head is refused just when some floret has no room.
+  claim succeeds == every cell in cells { has_room(cell, cut, diameter) }
+
+  // Every floret has exactly one scale, in its own color, and none is too small to cut.
+  claim if succeeds {
+    result.size == cells.size and every floret, scale in result {
+      scale.floret == floret and scale.color == painted[floret] and scale.core.area() > 0.0
+    }
+  }
+
+  // A refusal counts the florets with no room, and suggests the smallest diameter.
+  claim if fails NoRoom(refusal) {
+    refusal.florets == cells.size
+      and refusal.cramped == cells.count(cell => not has_room(cell, cut, diameter))
+      and refusal.enough == cut.smallest_diameter(cells)
+  }
 
   margin = cut.wall / 2.0 / piece.head_radius(diameter)
   rounding = cut.cutter / 2.0 / piece.head_radius(diameter)
@@ -39,6 +61,15 @@ pub fn fit(cells: [Polygon], painted: [Color], cut: Cut, diameter: Diameter) -> 
 // Returns the smallest whole diameter at which every floret has room, if any that's allowed will
 // do.
 fn Cut.smallest_diameter(self, cells: [Polygon]) -> Int? {
+  // It would be accepted, and none that's smaller would. If there's none, nor would any to 1000.
+  claim if result is some(whole) {
+    1 <= whole <= 1000 and every cell in cells { has_room(cell, self, F64(whole)) }
+  }
+
+  claim every smaller in 1..(result else 1001) {
+    any cell in cells { not has_room(cell, self, F64(smaller)) }
+  }
+
   // Each search starts at the cell that stopped the last one, since those before it had room even
   // then. So all the searches together go through the head only about twice.
   var cramped: Size = 0
