@@ -56,8 +56,10 @@ proof fn same_bearing_is_far(arms: Size, turns: Size, first: Int, second: Int) {
   spec common = arms.gcd(turns)
   spec found = euclid(arms, turns)
 
-  // `arms` divides both `steps * turns` and `steps * arms`.
+  // `arms` divides `steps * turns`.
   division_is_unique(steps * turns, arms, second * turns / arms - first * turns / arms, 0)
+
+  // It divides `steps * arms` too.
   division_is_unique(steps * arms, arms, steps, 0)
   divides_euclid(arms, turns, steps, arms)
   prove common % found == 0
