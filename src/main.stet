@@ -31,12 +31,13 @@ data Options {
   ground: Opaque = colors.rgb(0x14, 0x1c, 0x33),  // the color of scales that no arm colors
   // the color of the bezel, and of the bed under the scales
   metal: Opaque = colors.rgb(0xc9, 0xa0, 0x4a),
-  diameter: svg.Millimeters?,  // the medallion's real width, bezel and all
-  wall: Width?,  // the metal to leave between scales, from 0.05 to 10
+  // the medallion's real width, bezel and all (--wall, --template and --enamels need 1 to 1000)
+  diameter: svg.Millimeters?,
+  wall: Width?,    // the metal to leave between scales, from 0.05 to 10
   cutter: Width?,  // the round cutter's diameter for --wall, from 0.05 to 10 (0.5 by default)
-  report: Bool,  // describe the spiral families instead of drawing
+  report: Bool,    // describe the spiral families instead of drawing
   template: Bool,  // make a flat SVG to cut from instead of the picture
-  enamels: Bool,  // list the enamels and their areas instead of drawing
+  enamels: Bool,   // list the enamels and their areas instead of drawing
   out: cli.File?,  // save to FILE instead of printing
 }
   where [report, template, enamels].count(is_given => is_given) <= 1,

@@ -698,3 +698,12 @@ test "numbers of three digits fit their scales too" with scenarios {
     expect_labels(drawn)
   })
 }
+
+test "the help has the options for the real piece" with scenarios {
+  with_tool(() => {
+    help = run_command("--help").stdout
+    for words in ["--wall MM ", "--cutter MM ", "--template ", "--enamels ", "need 1 to 1000"] {
+      expect help.contains(words)
+    }
+  })
+}
