@@ -2,7 +2,7 @@ import colors
 import ./angle { Angle }
 import ./geometry { Point }
 import ./growth { Design, FloretCount, Growth }
-import ./polygon { Polygon }
+import ./polygon { Polygon, Side }
 
 pub fn design(florets: FloretCount, angle_text: Str, growth_factor: Growth) -> Design {
   turn = Angle.read(angle_text) else panic("the test's angle is valid")
@@ -37,12 +37,14 @@ pub fn Job.wall(self) -> F64 { F64(@wall_size) / 100.0 }
 pub fn Job.cutter(self) -> F64 { F64(@cutter_size) / 100.0 }
 
 // A slow model, which cuts no polygon. Returns the width of the widest circle in a cell. Such a
-// circle touches three sides, so this tries the one that touches each three.
+// circle touches three sides that surround it, so this tries each such three.
 pub fn widest_circle(cell: Polygon) -> F64 {
   var radius = 0.0
   for i, a in cell.sides {
     for j, b in cell.sides[..i] {
       for c in cell.sides[..j] {
+        if not (turns_right(c, b) and turns_right(b, a) and turns_right(a, c)) { continue }
+
         // The center is as far from b and c as it is from a.
         (u, v) = (b.normal.minus(a.normal), c.normal.minus(a.normal))
         (p, q) = (-b.height_of(a.start), -c.height_of(a.start))
@@ -50,7 +52,8 @@ pub fn widest_circle(cell: Polygon) -> F64 {
         if determinant == 0.0 { continue }
         step = Point { x: p * v.y - q * u.y, y: q * u.x - p * v.x }.times(1.0 / determinant)
         center = a.start.plus(step)
-        if cell.sides.all(side => -side.height_of(center) > radius) {
+        if -a.height_of(center) > radius
+            and cell.sides.all(side => -side.height_of(center) > radius) {
           radius = cell.sides.map(side => -side.height_of(center)).min() else panic("it has sides")
         }
       }
@@ -58,6 +61,11 @@ pub fn widest_circle(cell: Polygon) -> F64 {
   }
 
   2.0 * radius
+}
+
+// Whether it's at most half a turn clockwise from one side to the other.
+fn turns_right(from: Side, to: Side) -> Bool {
+  from.normal.x * to.normal.y - from.normal.y * to.normal.x > -1e-9
 }
 
 pub fn distance_to_outline(core: Polygon, point: Point) -> F64 {
