@@ -44,7 +44,10 @@ None.
   with most scales is number 1, and ties go to the lower hex code. Areas include the rounded
   corners, and the total is summed before rounding.
 - The template faces the same way as the picture. Its groups are in the list's order, and its labels
-  are the list's numbers.
+  are the list's numbers. Its lines are 0.05 mm wide, or a thousandth of the diameter if that's
+  less.
+- Without `--wall`, the picture's outlines are rounded more coarsely than the template's, though
+  never by enough to leave their cells. The template is the one to measure.
 - A ring is one floret wide, and the last takes up to half a ring more. A border counts in the ring
   of its later floret.
 - Within about four rings of the rim, a border is measured as it would be if the head grew on, so
