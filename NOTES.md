@@ -1,7 +1,10 @@
 # Notes
 
 ## Open questions
-None.
+- With `--palette-only`, two colors can't alternate all the way round an odd number of arms. For
+  now, floret 0's arm and the one before it share the first color, and all the others alternate.
+  That cycle has a color for each arm, so its length fits (rule 5), but the pair reads as one wide
+  arm. Would you rather have a warning, or a refusal?
 
 ## Rules that must always hold
 1. Every floret appears exactly once in the picture, the template and the list, with the same shape
@@ -19,6 +22,8 @@ None.
 8. A warning never changes the output or the exit status, and never appears in the SVG or the list.
 9. With `--wall`, the metal between two scales is never thinner than I asked, to within 0.001 mm, as
    written in the picture and the template.
+10. With `--palette-only`, the picture, the template and the list have no enamel that isn't in my
+    palette.
 
 ## Other rules
 - Florets are numbered from 0 at the center. Floret 0 is straight above the center, and a positive
@@ -35,7 +40,8 @@ None.
 - A floret has room if its cell holds a circle wider than the wall plus the cutter. One that's
   exactly as wide isn't enough. If any floret has no room, the run is refused. The message counts
   them, and gives the smallest whole diameter at which all have room, unless that's over 1000.
-- Bad options are refused first, then `--arms`, and then a lack of room.
+- Bad options are refused first, then a color that `--palette-only` rules out, then `--arms`, and
+  then a lack of room.
 - `--wall`, `--cutter`, `--template` and `--enamels` need a `--diameter` from 1 to 1000. Without
   them, it may be anything over 0.
 - `--report` checks that `--wall` and `--cutter` are from 0.05 to 10, and otherwise ignores them. So
@@ -69,15 +75,25 @@ None.
 - A blend that looks like the last arm's is replaced by the palette's color between them. If leaving
   colors out would bring together one that the palette has twice, a cycle takes the palette's first
   colors instead, or else fewer of them.
+- With `--palette-only`, a family keeps its cycle from the palette if every color in it is one of
+  the palette's. Otherwise its arms go through the palette's colors in order, again and again, from
+  the first on floret 0's arm. A color that the palette has twice counts once there. To come out
+  even, a few colors are skipped, at even spaces round the head. With three colors or more, no two
+  arms side by side are the same.
+- With `--palette-only`, a color in `--arms` or `--ground` that isn't in the palette is refused, even
+  if no scale would get it. The message names the first, going through `--arms` and then `--ground`.
+  Colors are compared by value. `--metal` and the picture's shading aren't enamels.
 - A family with no gaps colors its arms even where their florets don't touch, if no other selected
-  family is closer. Ribbons stop there. A scale that no family colors gets `--ground`.
+  family is closer. Ribbons stop there. A scale that no family colors gets `--ground`. By default
+  that's #141c33, or the palette's last color with `--palette-only`.
 - A family colors a scale when the scale takes its color from that family, and one scale is enough.
   It doesn't count that another family, or the ground, has the same color.
 - Each family in `--arms` that colors no scale gets one warning on standard error, in the order
   given, once the output is printed or saved. It suggests a gap only if the cycle has none. The
   families that are colored by default get no warning. If I send both streams to one place, as with
   `2>&1`, the warnings follow the end of the output.
-- `--report` ignores the options for colors, including `--arms`, so it gives no warning.
+- `--report` ignores the options for colors, including `--arms` and `--palette-only`, so it gives no
+  warning.
 - The floret count is from 1 to 1000000, also with `--report`. Any other whole number, however
   long, is a bad option, and the message gives that range.
 - A bad option or a refused selection exits with 2 and writes nothing. Output that can't be saved
