@@ -57,6 +57,26 @@ pub fn Palette.cycle_for(self, arms: ArmCount) -> Cycle {
   if @colors is [from, to] { ramps(from, to, arms) } else { @blends(arms) }
 }
 
+pub fn Palette.has(self, color: Color) -> Bool { @colors.has(color) }
+
+// Returns the same as `cycle_for`, unless that has a blend. Then the palette's own colors take
+// turns instead.
+pub fn Palette.unblended_cycle_for(self, arms: ArmCount) -> Cycle {
+  usual = @cycle_for(arms)
+  if usual.all(entry => entry is some(color) and @has(color)) { return usual }
+  repeats(Set.of(@colors).keys(), arms)
+}
+
+// Goes through the colors a whole number of times, and skips as few as it takes to come out even.
+// The skips are spread round the head, so the last arm meets the first like any other two. But two
+// colors can't alternate round an odd number of arms, and there the last arm is like the first.
+fn repeats(distinct: [Color], arms: ArmCount) -> Cycle {
+  require distinct.size > 0
+
+  steps = arms.round_up(distinct.size)
+  List.filled_by(arms, place => distinct[place * steps / arms % distinct.size])
+}
+
 fn has_alike_neighbors(cycle: Cycle) -> Bool {
   for at, color in cycle {
     if color == cycle[(at + 1) % cycle.size] { return true }

@@ -84,3 +84,68 @@ test "a color that's given twice in a row stays on two arms in a row" {
   given = Palette.read("red,red,white") else panic("these are colors")
   expect given.cycle_for(21) == given.colors.map(color => some(color))
 }
+
+fn palette_of(names: Str) -> Palette { Palette.read(names) else panic("these are colors") }
+
+// Returns the place in the palette of each color in the unblended cycle.
+fn unblended_positions(given: Palette, arms: ArmCount) -> List<Int> {
+  given.unblended_cycle_for(arms).map(entry => {
+    given.colors.find_where(color => entry == color) else panic("it's one of the palette's")
+  })
+}
+
+test "with no blending, a family that had no blends keeps its colors" {
+  (given, arms) = each(
+    (enamels, 1),
+    (enamels, 21),
+    (enamels, 34),
+    (enamels, 55),
+    (palette_of("teal"), 13),
+    (palette_of("red,red,white"), 21),
+    (palette_of("red,red,red,white"), 2),
+  )
+  expect given.unblended_cycle_for(arms) == given.cycle_for(arms)
+}
+
+test "with no blending, the palette's colors take turns, and a repeated one counts once" {
+  expect unblended_positions(enamels, 13) == [0, 1, 2, 3, 4, 0, 1, 3, 4, 0, 1, 2, 3]
+  expect unblended_positions(palette_of("black,white"), 5) == [0, 1, 0, 1, 0]
+  expect unblended_positions(palette_of("red,white,#f00,black"), 5) == [0, 1, 3, 0, 1]
+}
+
+test "in place of blends, the colors keep their order, and get even shares of the arms" {
+  count = each(2..=12)
+  given = Palette { colors: List.filled_by(count, at => colors.rgb(u8(at * 20), 0, 0)) }
+  for arms in 2..=400 {
+    if any length in 2..=count { arms % length == 0 } { continue }
+    positions = unblended_positions(given, arms)
+    expect positions.size == arms and positions[0] == 0
+    for color in 0..count {
+      expect arms / count <= positions.count(at => at == color) <= arms.ceil_div(count)
+    }
+
+    // Each arm has the next color, but for a few that skip one.
+    steps =
+      List.filled_by(arms, at => (positions[(at + 1) % arms] - positions[at]).floor_mod(count))
+    expect steps.all(step => step == 1 or step == 2 % count)
+    expect steps.count(step => step != 1) < count
+  }
+}
+
+// A palette from just four jars often has one of them twice.
+type Jar = red | white | black | teal
+type FewArms = Int where 1 <= it <= 400
+
+test "in place of blends, arms side by side differ, unless two colors go round an odd number" (
+  first: Jar,
+  others: List<Jar>,
+  arms: FewArms,
+) {
+  given = palette_of(([first] + others).map(jar => "{jar}").join(","))
+  positions = unblended_positions(given, arms)
+  expect arms % positions.size == 0
+  if given.unblended_cycle_for(arms) == given.cycle_for(arms) { return }
+  alike =
+    List.filled_by(arms, at => positions[at] == positions[(at + 1) % arms]).count(same => same)
+  expect alike == if Set.of(given.colors).size == 2 { arms % 2 } else { 0 }
+}
