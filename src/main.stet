@@ -20,6 +20,8 @@ import ./walls { Cut, Width }
 
 type Opaque = colors.Color where it.alpha() == 255, "must be opaque"
 
+const default_ground = colors.rgb(0x14, 0x1c, 0x33)
+
 // Grows a sunflower head, and draws it as an SVG medallion.
 data Options {
   florets: FloretCount = 800,   // how many florets to grow, from 1 to 1000000
@@ -27,8 +29,10 @@ data Options {
   growth: Growth = 1.8,         // how many times wider florets are at the rim, from 0.1 to 10
   // a family to color, such as 55, 34:teal,ivory or 21:red,-,-
   arms: List<Selection>,
-  palette: Palette = palette.enamels,             // the colors to make cycles from
-  ground: Opaque = colors.rgb(0x14, 0x1c, 0x33),  // the color of scales that no arm colors
+  palette: Palette = palette.enamels,  // the colors to make cycles from
+  // give every scale one of the palette's colors, with the last as the default ground
+  palette_only: Bool,
+  ground: Opaque?,  // the color of scales that no arm colors (#141c33 by default)
   // the color of the bezel, and of the bed under the scales
   metal: Opaque = colors.rgb(0xc9, 0xa0, 0x4a),
   // the medallion's real width, bezel and all (--wall, --template and --enamels need 1 to 1000)
@@ -57,6 +61,10 @@ fn Options.real_size(self) -> Diameter {
   require is_real_size(@diameter)
 
   @diameter else panic("it has a diameter")
+}
+
+fn Options.ground_color(self) -> colors.Color {
+  @ground else if @palette_only { @palette.last() } else { default_ground }
 }
 
 Options is cli.Cli {
@@ -129,8 +137,9 @@ fn make_output(options: Options) -> Output {
   }
 
   found = all_rings.flat_map(ring => ring.families.map(family => family.arms))
-  colorings = selection.colorings(selections, found, options.palette, design.angle)
-  painted = painting.paint(design, all_cells, colorings, options.ground)
+  colorings =
+    selection.colorings(selections, found, options.palette, options.palette_only, design.angle)
+  painted = painting.paint(design, all_cells, colorings, options.ground_color())
   scale_colors = painted.map(paint => paint.color)
   all_scales = if options.wall is some(wall) {
     cut = Cut { wall, cutter: options.cutter else walls.default_cutter }

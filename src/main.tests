@@ -19,6 +19,8 @@ fn options_for(head: Design) -> Options {
     angle,
     growth,
     arms: [],
+    palette_only: false,
+    ground: none,
     diameter: none,
     wall: none,
     cutter: none,
@@ -703,6 +705,101 @@ test "the help has the options for the real piece" with scenarios {
   with_tool(() => {
     help = run_command("--help").stdout
     for words in ["--wall MM ", "--cutter MM ", "--template ", "--enamels ", "need 1 to 1000"] {
+      expect help.contains(words)
+    }
+  })
+}
+
+// Returns the colors in a list of enamels, as six hex digits, in order of those digits.
+fn listed_colors(list: Str) -> List<Text> {
+  list.words().filter_map(word => word.strip_prefix("#").map(digits => copy digits)).sorted()
+}
+
+const default_palette: List<Text> = ["0f8b93", "16306b", "b8321f", "f0a424", "f7edd3"]
+
+test "--palette-only takes the blends out of selected families, and of the default ones"
+    with scenarios {
+  head = "-n 200 --diameter 40 {each("", "--arms 13 --arms 21 --arms 34")}"
+  with_tool(() => {
+    expect listed_colors(run_command("{head} --enamels").stdout).size == 16
+    expect listed_colors(run_command("{head} --enamels --palette-only").stdout) == default_palette
+  })
+}
+
+test "--palette-only changes only the scales of a family that had blends" with scenarios {
+  with_tool(() => {
+    expect run_command("--palette-only") == run_command("")
+    blended = floret_colors(run_command("-n 200").stdout)
+    stocked = floret_colors(run_command("-n 200 --palette-only").stdout)
+    marked = floret_colors(run_command("-n 200 --arms 13:black --arms 21 --arms 34").stdout)
+    for floret, color in marked {
+      if color != "000000" { expect stocked[floret] == blended[floret] }
+    }
+  })
+}
+
+test "with --palette-only, each arm of a prime family stands out from the next in the picture"
+    with scenarios {
+  (turn, arms) = each(("golden", 13), ("golden", 89), ("lucas", 47), ("3/7turn", 7))
+  given = each("teal,gold,navy", "red,white,red,black", "red,lime,blue,black,white")
+  with_tool(() => {
+    picture = run_command("-a {turn} --arms {arms} -p {given} --palette-only").stdout
+    shapes = viewer.read(picture).shapes
+
+    // These are one floret from each arm, all at much the same radius.
+    circle = shapes[600..600 + arms].sorted_by(shape => direction_of(shape))
+    for place, shape in circle { expect shape.color != circle[(place + 1) % arms].color }
+    for floret in arms..shapes.size { expect shapes[floret].color == shapes[floret - arms].color }
+  })
+}
+
+test "with --palette-only, a family with no blends is listed as before" with scenarios {
+  arguments = "-n 150 --arms 21 -p teal,gold,navy --diameter 37 --wall 0.3 --enamels --palette-only"
+  with_tool(() => {
+    expect run_command(arguments).stdout == """
+      Enamel  Color    Scales  Area (mm2)
+      1       #000080  50      232.6
+      2       #008080  50      233.0
+      3       #ffd700  50      233.3
+      Total            150     698.9
+
+      """
+    expect run_command("-n 150 --arms 21 --palette-only -o brooch.svg") == CommandResult {}
+  })
+}
+
+test "with --palette-only, ribbons lie on the palette's last color" with scenarios {
+  arguments = "-n 700 --arms 55:#f0a424,#f7edd3,-,-,- --diameter 45 --enamels --palette-only"
+  with_tool(() => {
+    expect run_command(arguments).stdout == """
+      Enamel  Color    Scales  Area (mm2)
+      1       #16306b  467     691.5
+      2       #f7edd3  117     195.9
+      3       #f0a424  116     194.6
+      Total            700     1082.0
+
+      """
+  })
+}
+
+test "the ground is the one given, or else the palette's last only with --palette-only"
+    with scenarios {
+  (arguments, ground) = each(
+    ("-p teal,gold", "141c33"),
+    ("-p teal,gold --palette-only", "ffd700"),
+    ("-p teal,gold,teal --palette-only", "008080"),
+    ("-p teal,gold --palette-only --ground teal", "008080"),
+    ("-p #141c33,gold --palette-only --ground #141c33", "141c33"),
+  )
+  with_tool(() => {
+    expect floret_colors(run_command("-n 1 {arguments}").stdout) == [ground]
+  })
+}
+
+test "the help has --palette-only, and both defaults for the ground" with scenarios {
+  with_tool(() => {
+    help = run_command("--help").stdout
+    for words in ["--palette-only ", "the last as the default ground", "(#141c33 by default)"] {
       expect help.contains(words)
     }
   })

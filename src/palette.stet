@@ -59,6 +59,8 @@ pub fn Palette.cycle_for(self, arms: ArmCount) -> Cycle {
 
 pub fn Palette.has(self, color: Color) -> Bool { @colors.has(color) }
 
+pub fn Palette.last(self) -> Color { @colors[@colors.size - 1] }
+
 // Returns the same as `cycle_for`, unless that has a blend. Then the palette's own colors take
 // turns instead.
 pub fn Palette.unblended_cycle_for(self, arms: ArmCount) -> Cycle {

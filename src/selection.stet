@@ -54,6 +54,7 @@ pub fn colorings(
   selections: [Selection],
   found: [ArmCount],
   defaults: Palette,
+  is_palette_only: Bool,
   turn: Angle,
 ) -> List<Coloring> {
   // Each selection is for a real family, and gets exactly the cycle that was given with it.
@@ -73,7 +74,14 @@ pub fn colorings(
   // One that came with no cycle gets the palette's.
   claim if succeeds {
     every at, selected in selections {
-      if selected.cycle is none { result[at].cycle == defaults.cycle_for(selected.arms) }
+      if selected.cycle is none {
+        result[at].cycle
+          == if is_palette_only {
+            defaults.unblended_cycle_for(selected.arms)
+          } else {
+            defaults.cycle_for(selected.arms)
+          }
+      }
     }
   }
 
@@ -85,7 +93,13 @@ pub fn colorings(
     arms = selected.arms
     if not found.has(arms) { fail Refusal.no_such_family(arms) }
     if selections[..at].any(other => other.arms == arms) { fail Refusal.selected_twice(arms) }
-    cycle = selected.cycle else defaults.cycle_for(arms)
+    cycle = selected.cycle
+      else if is_palette_only {
+        defaults.unblended_cycle_for(arms)
+      } else {
+        defaults.cycle_for(arms)
+      }
+
     length = cycle.size
     made.push(cycles.fit(cycle, arms, turn) else fail Refusal.cycle_does_not_fit(arms, length))
   }
