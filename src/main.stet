@@ -85,9 +85,14 @@ Options is cli.Cli {
 data Output { text: Text, hidden: List<Coloring> = [] }
 
 fn make_output(options: Options) -> Output {
-  // Only the jeweler's own selections and walls can be refused, and never what's chosen for her.
-  claim if options.report or (options.arms.is_empty() and options.wall is none) { succeeds }
-  claim if options.arms.is_empty() { succeeds or fails walls.NoRoom }
+  // Only the jeweler's own selections, ground and walls can be refused, and never what's chosen for
+  // her.
+  spec is_ground_refused =
+    options.palette_only and options.ground is some(ground) and not options.palette.has(ground)
+  claim if options.report { succeeds }
+  claim if options.arms.is_empty() and not is_ground_refused {
+    succeeds or (options.wall is not none and fails walls.NoRoom)
+  }
 
   // A wall that she asks for is never left out, and is cut with her own measures.
   claim if succeeds and not options.report { (walls.fit returned _) == (options.wall is not none) }
@@ -124,6 +129,10 @@ fn make_output(options: Options) -> Output {
           != any coloring in result.hidden { coloring.arms == selected.arms }
       }
     }
+  }
+
+  if options.palette_only and not options.report {
+    selection.check_colors(options.arms, options.ground_color(), options.palette)
   }
 
   design = Design { florets: options.florets, angle: options.angle, growth: options.growth }

@@ -804,3 +804,80 @@ test "the help has --palette-only, and both defaults for the ground" with scenar
     }
   })
 }
+
+test "with --palette-only, colors are compared by value, and gaps and any metal are allowed"
+    with scenarios {
+  arguments = "-n 300 -a lucas -g 1.2 --arms 18:#ff0000,-,- -p red,white,black --ground #ffffff --metal silver --diameter 50 --wall 0.4 --enamels --palette-only"
+  with_tool(() => {
+    expect run_command(arguments).stdout == """
+      Enamel  Color    Scales  Area (mm2)
+      1       #ffffff  202     767.3
+      2       #ff0000  98      374.0
+      Total            300     1141.3
+
+      """
+  })
+}
+
+test "the first color that isn't in the palette is refused, before any other refusal"
+    with scenarios {
+  (arguments, color) = each(
+    ("--ground blue --arms 34:teal,red --arms 55:lime -p teal,gold", "#ff0000"),
+    ("--arms 55:-,lime,red,-,- --arms 34:blue", "#00ff00"),
+    ("--arms 34:teal,gold -p teal,gold --ground black", "#000000"),
+    ("--ground #141c33", "#141c33"),
+    ("-n 450 --arms 34:teal --arms 55:#008081 -p teal", "#008081"),
+    ("--arms 7:red --diameter 5 --wall 1 --template", "#ff0000"),
+    ("--arms 999 --arms 34 --arms 34 --arms 21:-,- --ground red", "#ff0000"),
+    ("--ground red --diameter 5 --wall 1 --enamels", "#ff0000"),
+  )
+  with_tool(() => {
+    expect run_command("--palette-only {arguments} {each("", "-o a.svg")}")
+      == refusal("{color} is not in the palette")
+    expect read_file("a.svg") is none
+  })
+}
+
+test "with --palette-only, bad options come first, and the other refusals and warnings stay"
+    with scenarios {
+  with_tool(() => {
+    expect run_command("--palette-only --ground red --wall 0.3")
+      == bad_option("--wall needs a --diameter from 1 to 1000")
+    expect run_command("--palette-only -n 100 --arms 999")
+      == refusal("this head has no 999-arm family (see --report)")
+    expect run_command("--palette-only --diameter 35 --wall 0.3")
+      == refusal("{no_room} 138 of 800 florets (a diameter of 43 mm would do)")
+    expect run_command("--palette-only --arms 89 --arms 55 -o a.svg")
+      == CommandResult { stderr: warning_line(89, hint) }
+  })
+}
+
+test "the report ignores --palette-only" with scenarios {
+  with_tool(() => {
+    expect run_command("-n 5 --report --ground red --palette-only {each("", "--arms 2:lime")}")
+      == run_command("-n 5 --report")
+  })
+}
+
+// Half of the runs select a family, which gets the palette's cycle or is a ribbon.
+test "with --palette-only, no picture, template or list has an enamel outside the palette" (
+  job: Job,
+) {
+  set_time_limit(120s)
+  stock = List.filled_by<Text>(1 + Sim.below(6), _ => Sim.below(1 << 24).hex(6))
+  given = Palette.read("#{stock.join(",#")}") else panic("these are colors")
+  var options = Options { ..options_with_room(job), palette: given, palette_only: true }
+  head = job.sample.design()
+  found = rings.find(head, cells.find(head.place_florets())).flat_map(ring => copy ring.families)
+  if found.size > 0 and Sim.below(2) == 0 {
+    arms = found[Sim.below(found.size)].arms
+    cycle: Text = if Sim.below(2) == 0 { "" } else { ":#{stock[0]}{",-".repeat(arms - 1)}" }
+    options.arms = [Selection.read("{arms}{cycle}") else panic("it's a selection")]
+  }
+
+  listed = listed_colors(make_output(Options { ..options, enamels: true }).text)
+  expect listed.size > 0 and listed.all(color => stock.has(color))
+  drawn = viewer.read_template(make_output(Options { ..options, template: true }).text)
+  expect drawn.groups.sorted() == listed
+  expect Set.of(floret_colors(make_output(options).text)) == Set.of(listed)
+}

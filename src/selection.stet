@@ -1,4 +1,5 @@
 // Turns the arms that the jeweler selects into colorings, or says why it can't.
+import colors { Color }
 import ./angle { Angle }
 import ./cycles { Coloring, Cycle }
 import ./families { ArmCount }
@@ -34,9 +35,22 @@ pub Selection is FromText {
 }
 
 pub type Refusal =
+  | not_in_palette(Color)
   | no_such_family(ArmCount)
   | selected_twice(ArmCount)
   | cycle_does_not_fit(arms: ArmCount, length: Size)
+
+// Refuses the first color that isn't in the palette, going through the cycles and then the ground.
+pub fn check_colors(selections: [Selection], ground: Color, stock: Palette) {
+  for selected in selections {
+    cycle = selected.cycle else continue
+    for entry in cycle {
+      if entry is some(color) and not stock.has(color) { fail Refusal.not_in_palette(color) }
+    }
+  }
+
+  if not stock.has(ground) { fail Refusal.not_in_palette(ground) }
+}
 
 // Whether the selection at this position is for a real family that no earlier one has taken, and
 // any cycle that comes with it fits.
@@ -109,6 +123,7 @@ pub fn colorings(
 
 pub fn Refusal.message(self) -> Text {
   match self {
+    :not_in_palette(color) => "{palette.hex(color)} is not in the palette"
     :no_such_family(arms) => "this head has no {arms}-arm family (see --report)"
     :selected_twice(arms) => "the {arms}-arm family is selected twice"
     :cycle_does_not_fit(arms, length) => "a cycle of {length} doesn't divide the {arms}-arm family (lengths that do: {cycles.lengths_text(arms)})"
