@@ -89,10 +89,22 @@ fn make_output(options: Options) -> Output {
   // her.
   spec is_ground_refused =
     options.palette_only and options.ground is some(ground) and not options.palette.has(ground)
-  claim if options.report { succeeds }
-  claim if options.arms.is_empty() and not is_ground_refused {
-    succeeds or (options.wall is not none and fails walls.NoRoom)
+  spec has_default_colors = options.arms.is_empty() and not is_ground_refused
+  claim if options.report or (has_default_colors and options.wall is none) { succeeds }
+  claim if has_default_colors { succeeds or fails walls.NoRoom }
+
+  // With --palette-only, nothing is made from a scale whose enamel isn't in her palette.
+  claim before present(made, _) {
+    if options.palette_only {
+      every scale in made { options.palette.has(scale.color) }
+    }
   }
+
+  // She's told that a color isn't in her palette just when she gives one, whatever else is wrong.
+  claim (fails selection.Refusal(:not_in_palette(_)))
+    == (options.palette_only
+      and not options.report
+      and (is_ground_refused or not selection.is_in_palette(options.arms, options.palette)))
 
   // A wall that she asks for is never left out, and is cut with her own measures.
   claim if succeeds and not options.report { (walls.fit returned _) == (options.wall is not none) }

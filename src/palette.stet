@@ -59,11 +59,31 @@ pub fn Palette.cycle_for(self, arms: ArmCount) -> Cycle {
 
 pub fn Palette.has(self, color: Color) -> Bool { @colors.has(color) }
 
+// Whether a cycle has only the palette's colors, and gaps.
+pub spec fn Palette.has_all(self, cycle: Cycle) -> Bool {
+  every entry in cycle {
+    if entry is some(color) { @colors.has(color) }
+  }
+}
+
 pub fn Palette.last(self) -> Color { @colors[@colors.size - 1] }
 
 // Returns the same as `cycle_for`, unless that has a blend. Then the palette's own colors take
 // turns instead.
 pub fn Palette.unblended_cycle_for(self, arms: ArmCount) -> Cycle {
+  claim result.size > 0 and arms % result.size == 0
+
+  // Every arm has one of the palette's colors.
+  claim @has_all(result) and not result.has(none)
+
+  // A cycle with no blends is kept.
+  claim if @has_all(@cycle_for(arms)) { result == @cycle_for(arms) }
+
+  // In any other, arms side by side differ if the palette has three different colors.
+  claim if not @has_all(@cycle_for(arms)) and Set.of(@colors).size >= 3 {
+    every place in 0..result.size { result[place] != result[(place + 1) % result.size] }
+  }
+
   usual = @cycle_for(arms)
   if usual.all(entry => entry is some(color) and @has(color)) { return usual }
   repeats(Set.of(@colors).keys(), arms)
@@ -75,8 +95,47 @@ pub fn Palette.unblended_cycle_for(self, arms: ArmCount) -> Cycle {
 fn repeats(distinct: [Color], arms: ArmCount) -> Cycle {
   require distinct.size > 0
 
-  steps = arms.round_up(distinct.size)
-  List.filled_by(arms, place => distinct[place * steps / arms % distinct.size])
+  claim result.size == arms
+  claim every entry in result { entry is some(color) and distinct.has(color) }
+  claim if arms >= 2 and distinct.size >= 3 and are_distinct(distinct) {
+    every place in 0..arms { result[place] != result[(place + 1) % arms] }
+  }
+
+  count = distinct.size
+  steps = arms.round_up(count)
+  prove if arms >= 2 and count >= 3 {
+    every place in 0..arms {
+      place * steps / arms % count != (place + 1) % arms * steps / arms % count
+    }
+  } by {
+    prove every place in 0..arms {
+      place * steps / arms % count != (place + 1) % arms * steps / arms % count
+    } by {
+      next_arm_differs(place, arms, count, steps)
+    }
+  }
+
+  List.filled_by(arms, place => distinct[place * steps / arms % count])
+}
+
+spec fn are_distinct(list: [Color]) -> Bool {
+  every later in 0..list.size {
+    every earlier in 0..later { list[earlier] != list[later] }
+  }
+}
+
+// Each arm is at least one color on from the last, and less than a whole lap.
+proof fn next_arm_differs(place: Int, arms: Int, count: Int, steps: Int) {
+  require 0 <= place < arms, arms >= 2, count >= 3
+  require arms <= steps < arms + count, steps % count == 0
+  claim place * steps / arms % count != (place + 1) % arms * steps / arms % count
+
+  spec here = place * steps / arms
+  spec next = (place + 1) * steps / arms
+  prove steps <= (count - 1) * arms
+  prove here < next < here + count
+  prove here % count != next % count
+  prove (place + 1) % arms * steps / arms % count == next % count by { cases place + 1 == arms }
 }
 
 fn has_alike_neighbors(cycle: Cycle) -> Bool {

@@ -40,8 +40,16 @@ pub type Refusal =
   | selected_twice(ArmCount)
   | cycle_does_not_fit(arms: ArmCount, length: Size)
 
+pub spec fn is_in_palette(selections: [Selection], stock: Palette) -> Bool {
+  every selected in selections {
+    if selected.cycle is some(cycle) { stock.has_all(cycle) }
+  }
+}
+
 // Refuses the first color that isn't in the palette, going through the cycles and then the ground.
 pub fn check_colors(selections: [Selection], ground: Color, stock: Palette) {
+  claim succeeds == (stock.has(ground) and is_in_palette(selections, stock))
+
   for selected in selections {
     cycle = selected.cycle else continue
     for entry in cycle {
@@ -97,6 +105,11 @@ pub fn colorings(
           }
       }
     }
+  }
+
+  // With only the palette's colors given, and no blending, there are no others.
+  claim if succeeds and is_palette_only and is_in_palette(selections, defaults) {
+    every coloring in result { defaults.has_all(coloring.cycle) }
   }
 
   // Valid selections are never refused, and any others always are.
