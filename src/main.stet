@@ -101,7 +101,7 @@ fn make_output(options: Options) -> Output {
   }
 
   // She's told that a color isn't in her palette just when she gives one, whatever else is wrong.
-  claim (fails selection.Refusal(:not_in_palette(_)))
+  claim (fails selection.NotInPalette)
     == (options.palette_only
       and not options.report
       and (is_ground_refused or not selection.is_in_palette(options.arms, options.palette)))
@@ -216,6 +216,7 @@ fn main() -> u8 {
   options = cli.read<Options>("medallion") catch e { return report_bad_option(e) }
   output = make_output(options) catch refusal {
     message = match refusal {
+      selection.NotInPalette(reason) => reason.message()
       selection.Refusal(reason) => reason.message()
       walls.NoRoom(reason) => reason.message()
     }

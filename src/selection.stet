@@ -35,10 +35,11 @@ pub Selection is FromText {
 }
 
 pub type Refusal =
-  | not_in_palette(Color)
   | no_such_family(ArmCount)
   | selected_twice(ArmCount)
   | cycle_does_not_fit(arms: ArmCount, length: Size)
+
+pub data NotInPalette { color: Color }
 
 pub spec fn is_in_palette(selections: [Selection], stock: Palette) -> Bool {
   every selected in selections {
@@ -53,11 +54,11 @@ pub fn check_colors(selections: [Selection], ground: Color, stock: Palette) {
   for selected in selections {
     cycle = selected.cycle else continue
     for entry in cycle {
-      if entry is some(color) and not stock.has(color) { fail Refusal.not_in_palette(color) }
+      if entry is some(color) and not stock.has(color) { fail NotInPalette { color } }
     }
   }
 
-  if not stock.has(ground) { fail Refusal.not_in_palette(ground) }
+  if not stock.has(ground) { fail NotInPalette { color: ground } }
 }
 
 // Whether the selection at this position is for a real family that no earlier one has taken, and
@@ -134,9 +135,10 @@ pub fn colorings(
   made
 }
 
+pub fn NotInPalette.message(self) -> Text { "{palette.hex(@color)} is not in the palette" }
+
 pub fn Refusal.message(self) -> Text {
   match self {
-    :not_in_palette(color) => "{palette.hex(color)} is not in the palette"
     :no_such_family(arms) => "this head has no {arms}-arm family (see --report)"
     :selected_twice(arms) => "the {arms}-arm family is selected twice"
     :cycle_does_not_fit(arms, length) => "a cycle of {length} doesn't divide the {arms}-arm family (lengths that do: {cycles.lengths_text(arms)})"
