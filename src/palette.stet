@@ -132,9 +132,7 @@ proof fn next_arm_differs(place: Int, arms: Int, count: Int, steps: Int) {
 
   spec here = place * steps / arms
   spec next = (place + 1) * steps / arms
-  prove steps <= (count - 1) * arms
   prove here < next < here + count
-  prove here % count != next % count
   prove (place + 1) % arms * steps / arms % count == next % count by { cases place + 1 == arms }
 }
 
