@@ -16,3 +16,8 @@ test "$(cat warning.txt)" = 'medallion: warning: the 987-arm family colors no sc
 
 # Diagonal rays are the slowest kind to search.
 "$PROGRAM" -n 100000 -a 45 --report | grep -q -- '-99999 .* 8 (100%)'
+
+# A prime family would get a blend for each arm.
+"$PROGRAM" -n 1000000 --arms 1597 -p teal,gold,navy --palette-only --diameter 1000 --enamels >list.txt
+test "$(grep -o '#[0-9a-f]*' list.txt | sort | tr -d '\n')" = '#000080#008080#ffd700'
+grep -q '^Total  *1000000 ' list.txt
