@@ -4,7 +4,8 @@
 - With `--palette-only`, two colors can't alternate all the way round an odd number of arms. For
   now, floret 0's arm and the one before it share the first color, and all the others alternate.
   That cycle has a color for each arm, so its length fits (rule 5), but the pair reads as one wide
-  arm. Would you rather have a warning, or a refusal?
+  arm, which you may count as a seam. The only ways round it are more such pairs, one color for the
+  whole family, or a refusal. Would you rather have one of those?
 
 ## Rules that must always hold
 1. Every floret appears exactly once in the picture, the template and the list, with the same shape
