@@ -881,3 +881,36 @@ test "with --palette-only, no picture, template or list has an enamel outside th
   expect drawn.groups.sorted() == listed
   expect Set.of(floret_colors(make_output(options).text)) == Set.of(listed)
 }
+
+test "with --palette-only, two colors on an odd number of arms are refused like a cycle of two"
+    with scenarios {
+  given = each("teal,gold", "#000000,#000001")
+  with_tool(() => {
+    expect run_command("-n 200 --arms 21 -p {given} --palette-only")
+      == refusal("a cycle of 2 doesn't divide the 21-arm family (lengths that do: 1, 3, 7, 21)")
+  })
+}
+
+test "where two colors don't fit a default family, the even families are colored instead"
+    with scenarios {
+  arguments = "-n 200 -p teal,gold --palette-only"
+  with_tool(() => {
+    expect run_command(arguments)
+      == CommandResult { stdout: run_command("{arguments} --arms 2 --arms 8 --arms 34").stdout }
+    expect run_command("{arguments} --diameter 40 --enamels").stdout == """
+      Enamel  Color    Scales  Area (mm2)
+      1       #008080  100     430.8
+      2       #ffd700  100     430.8
+      Total            200     861.6
+
+      """
+  })
+}
+
+test "with no even family to stand in, the first default that two colors don't fit is refused"
+    with scenarios {
+  with_tool(() => {
+    expect run_command("-n 60 -a 40 -p teal,gold --palette-only")
+      == refusal("a cycle of 2 doesn't divide the 9-arm family (lengths that do: 1, 3, 9)")
+  })
+}
