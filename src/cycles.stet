@@ -8,6 +8,11 @@ import ./families { ArmCount }
 // A none is a gap, which leaves that arm to the other families.
 pub type Cycle = List<Color?>
 
+// Whether each color differs from the next, and the last from the first.
+pub spec fn differs_all_round(cycle: Cycle) -> Bool {
+  every place in 0..cycle.size { cycle[place] != cycle[(place + 1) % cycle.size] }
+}
+
 // The florets of one arm are `arms` apart, and between two of them the head makes `turns` whole
 // turns, give or take the arm's own slant.
 pub type Coloring {

@@ -100,6 +100,17 @@ fn make_output(options: Options) -> Output {
     }
   }
 
+  // No two arms side by side have one enamel, unless she asks for it.
+  claim before painting.paint(_, _, colorings, _) {
+    every coloring in colorings {
+      if coloring.arms > 1 and options.palette.keeps_arms_apart(options.palette_only) {
+        cycles.differs_all_round(coloring.cycle) or any selected in options.arms {
+          selected.arms == coloring.arms and selected.cycle is not none
+        }
+      }
+    }
+  }
+
   // She's told that a color isn't in her palette just when she gives one, whatever else is wrong.
   claim (fails selection.NotInPalette)
     == (options.palette_only

@@ -66,6 +66,11 @@ pub spec fn Palette.has_all(self, cycle: Cycle) -> Bool {
   }
 }
 
+// Whether the jeweler is promised that arms side by side get different colors from this palette.
+pub spec fn Palette.keeps_arms_apart(self, is_palette_only: Bool) -> Bool {
+  @colors.all_distinct(color => color) and is_palette_only and @colors.size == 2
+}
+
 pub fn Palette.last(self) -> Color { @colors[@colors.size - 1] }
 
 // Returns the same as `cycle_for`, unless that has a blend. Then the palette's own colors take
