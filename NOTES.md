@@ -1,11 +1,10 @@
 # Notes
 
 ## Open questions
-- With `--palette-only`, two colors can't alternate all the way round an odd number of arms. For
-  now, floret 0's arm and the one before it share the first color, and all the others alternate.
-  That cycle has a color for each arm, so its length fits (rule 5), but the pair reads as one wide
-  arm, which you may count as a seam. The only ways round it are more such pairs, one color for the
-  whole family, or a refusal. Would you rather have one of those?
+- With `--palette-only`, a palette of two colors that has one of them twice is refused on an odd
+  number of arms only where it would get blends, as `teal,gold,teal` would on 13. On 21 it's a cycle
+  of three, and close shades such as `ivory,beige,ivory` get no blends, so those keep their wide
+  arms. Would you rather have them refused too?
 
 ## Rules that must always hold
 1. Every floret appears exactly once in the picture, the template and the list, with the same shape
@@ -79,8 +78,8 @@
 - With `--palette-only`, a family keeps its cycle from the palette if every color in it is one of
   the palette's. Otherwise its arms go through the palette's colors in order, again and again, from
   the first on floret 0's arm. A color that the palette has twice counts once there. To come out
-  even, a few colors are skipped, at even spaces round the head. With three colors or more, no two
-  arms side by side are the same.
+  even, a few colors are skipped, at even spaces round the head. No two arms side by side are then
+  the same.
 - With `--palette-only`, a color in `--arms` or `--ground` that isn't in the palette is refused, even
   if no scale would get it. The message names the first, going through `--arms` and then `--ground`.
   Colors are compared by value. `--metal` and the picture's shading aren't enamels.

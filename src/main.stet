@@ -6,12 +6,13 @@ import ./angle { Angle }
 import ./cells
 import ./cycles { Coloring }
 import ./enamels
+import ./families { ArmCount }
 import ./growth { Design, FloretCount, Growth }
 import ./painting
 import ./palette { Palette }
 import ./piece { Diameter }
 import ./report
-import ./rings
+import ./rings { Ring }
 import ./scales
 import ./selection { Selection }
 import ./svg
@@ -67,6 +68,15 @@ fn Options.ground_color(self) -> colors.Color {
   @ground else if @palette_only { @palette.last() } else { default_ground }
 }
 
+// Returns the families to color when none is selected. If two colors don't fit one that leads, the
+// even families replace them all. With no even family, the leading ones stay, and are refused.
+fn Options.default_families(self, all_rings: [Ring]) -> List<ArmCount> {
+  leading = painting.leading_families(all_rings)
+  if not @palette_only or not leading.any(arms => @palette.needs_seam(arms)) { return leading }
+  even = painting.even_families(all_rings)
+  if even.is_empty() { leading } else { even }
+}
+
 Options is cli.Cli {
   florets as "-n --florets N",
   angle as "-a --angle ANGLE",
@@ -85,13 +95,16 @@ Options is cli.Cli {
 data Output { text: Text, hidden: List<Coloring> = [] }
 
 fn make_output(options: Options) -> Output {
-  // Only the jeweler's own selections, ground and walls can be refused, and never what's chosen for
-  // her.
-  spec is_ground_refused =
-    options.palette_only and options.ground is some(ground) and not options.palette.has(ground)
-  spec has_default_colors = options.arms.is_empty() and not is_ground_refused
-  claim if options.report or (has_default_colors and options.wall is none) { succeeds }
-  claim if has_default_colors { succeeds or fails walls.NoRoom }
+  // The jeweler's own selections, ground and walls can be refused. What's chosen for her is refused
+  // only if two colors would leave a seam in a leading family, and no even family dominates a ring.
+  claim if options.report { succeeds }
+  claim if fails walls.NoRoom(_) { options.wall is not none }
+  claim if options.arms.is_empty() and fails selection.Refusal(_) {
+    options.palette_only and any rings.find returned all_rings {
+      painting.leading_families(all_rings).any(arms => options.palette.needs_seam(arms))
+        and painting.even_families(all_rings).is_empty()
+    }
+  }
 
   // With --palette-only, nothing is made from a scale whose enamel isn't in her palette.
   claim before present(made, _) {
@@ -112,6 +125,8 @@ fn make_output(options: Options) -> Output {
   }
 
   // She's told that a color isn't in her palette just when she gives one, whatever else is wrong.
+  spec is_ground_refused =
+    options.palette_only and options.ground is some(ground) and not options.palette.has(ground)
   claim (fails selection.NotInPalette)
     == (options.palette_only
       and not options.report
@@ -163,7 +178,7 @@ fn make_output(options: Options) -> Output {
   all_rings = rings.find(design, all_cells)
   if options.report { return Output { text: report.describe(design, all_rings) } }
   selections = if options.arms.is_empty() {
-    painting.leading_families(all_rings).map(arms => Selection { arms })
+    options.default_families(all_rings).map(arms => Selection { arms })
   } else {
     options.arms
   }

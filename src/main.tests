@@ -859,6 +859,16 @@ test "the report ignores --palette-only" with scenarios {
   })
 }
 
+// Whether the palette has to color an odd number of arms, other than one.
+fn has_only_odd_choices(options: Options, all_rings: [Ring]) -> Bool {
+  if options.arms is [only] {
+    return only.cycle is none and only.arms > 1 and only.arms % 2 == 1
+  }
+
+  painting.leading_families(all_rings).any(arms => arms > 1)
+    and all_rings.all(ring => ring.dominant().all(arms => arms % 2 == 1))
+}
+
 // Half of the runs select a family, which gets the palette's cycle or is a ribbon.
 test "with --palette-only, no picture, template or list has an enamel outside the palette" (
   job: Job,
@@ -868,11 +878,17 @@ test "with --palette-only, no picture, template or list has an enamel outside th
   given = Palette.read("#{stock.join(",#")}") else panic("these are colors")
   var options = Options { ..options_with_room(job), palette: given, palette_only: true }
   head = job.sample.design()
-  found = rings.find(head, cells.find(head.place_florets())).flat_map(ring => copy ring.families)
+  all_rings = rings.find(head, cells.find(head.place_florets()))
+  found = all_rings.flat_map(ring => copy ring.families)
   if found.size > 0 and Sim.below(2) == 0 {
     arms = found[Sim.below(found.size)].arms
     cycle: Text = if Sim.below(2) == 0 { "" } else { ":#{stock[0]}{",-".repeat(arms - 1)}" }
     options.arms = [Selection.read("{arms}{cycle}") else panic("it's a selection")]
+  }
+
+  if stock.size == 2 and stock[0] != stock[1] and has_only_odd_choices(options, all_rings) {
+    expect make_output(options) fails :cycle_does_not_fit(_, 2)
+    return
   }
 
   listed = listed_colors(make_output(Options { ..options, enamels: true }).text)
@@ -884,10 +900,10 @@ test "with --palette-only, no picture, template or list has an enamel outside th
 
 test "with --palette-only, two colors on an odd number of arms are refused like a cycle of two"
     with scenarios {
-  given = each("teal,gold", "#000000,#000001")
+  (arms, given) = each((21, "teal,gold"), (21, "#000000,#000001"), (13, "teal,gold,teal"))
   with_tool(() => {
-    expect run_command("-n 200 --arms 21 -p {given} --palette-only")
-      == refusal("a cycle of 2 doesn't divide the 21-arm family (lengths that do: 1, 3, 7, 21)")
+    refused = run_command("-n 200 --arms {arms} -p {given} --palette-only")
+    expect refused.exit_code == 2 and refused == run_command("-n 200 --arms {arms}:teal,gold")
   })
 }
 
@@ -912,5 +928,14 @@ test "with no even family to stand in, the first default that two colors don't f
   with_tool(() => {
     expect run_command("-n 60 -a 40 -p teal,gold --palette-only")
       == refusal("a cycle of 2 doesn't divide the 9-arm family (lengths that do: 1, 3, 9)")
+  })
+}
+
+test "default families that two colors fit are kept, and one arm keeps its one color"
+    with scenarios {
+  (head, arms) = each(("-n 100 -a 10", "--arms 1 --arms 36"), ("-n 20 -a 10", "--arms 1:teal"))
+  with_tool(() => {
+    expect run_command("{head} -p teal,gold --palette-only")
+      == CommandResult { stdout: run_command("{head} {arms} -p teal,gold").stdout }
   })
 }

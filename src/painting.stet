@@ -35,6 +35,19 @@ pub fn leading_families(all_rings: [Ring]) -> List<ArmCount> {
   chosen
 }
 
+// Returns the families that dominate some ring and have an even number of arms, smallest first.
+pub fn even_families(all_rings: [Ring]) -> List<ArmCount> {
+  claim every arms: ArmCount {
+    result.has(arms) == (arms % 2 == 0 and any ring in all_rings { ring.dominant().has(arms) })
+  }
+
+  claim every at, arms in result { not result[..at].has(arms) }
+
+  var even = all_rings.flat_map(ring => ring.dominant()).filter(arms => arms % 2 == 0).sorted()
+  even.dedup()
+  even
+}
+
 // Whether a family has a color for this floret. A ribbon has none where its florets don't touch.
 pub spec fn offers_color(coloring: Coloring, floret: Size, cell: Polygon) -> Bool {
   coloring.color_of(floret) is not none

@@ -73,37 +73,50 @@ pub spec fn Palette.keeps_arms_apart(self, is_palette_only: Bool) -> Bool {
 
 pub fn Palette.last(self) -> Color { @colors[@colors.size - 1] }
 
+fn Palette.has_blend(self, cycle: Cycle) -> Bool {
+  cycle.any(entry => entry is some(color) and not @has(color))
+}
+
+// Whether, with no blends, two colors would have to take turns on an odd number of arms. If one of
+// them is in the palette twice, they may have a longer cycle that fits.
+pub fn Palette.needs_seam(self, arms: ArmCount) -> Bool {
+  if arms == 1 or arms % 2 == 0 or Set.of(@colors).size != 2 { return false }
+  @colors.size == 2 or @has_blend(@cycle_for(arms))
+}
+
 // Returns the same as `cycle_for`, unless that has a blend. Then the palette's own colors take
-// turns instead.
+// turns instead. Two colors make a cycle of two, even for a family that it doesn't fit.
 pub fn Palette.unblended_cycle_for(self, arms: ArmCount) -> Cycle {
-  claim result.size > 0 and arms % result.size == 0
+  claim result.size > 0 and (arms % result.size != 0) == @needs_seam(arms)
 
   // Every arm has one of the palette's colors.
   claim @has_all(result) and not result.has(none)
 
   // A cycle with no blends is kept.
-  claim if @has_all(@cycle_for(arms)) { result == @cycle_for(arms) }
+  claim if @has_all(@cycle_for(arms)) and not @needs_seam(arms) { result == @cycle_for(arms) }
 
-  // In any other, arms side by side differ if the palette has three different colors.
-  claim if not @has_all(@cycle_for(arms)) and Set.of(@colors).size >= 3 {
-    every place in 0..result.size { result[place] != result[(place + 1) % result.size] }
+  // In any other, arms side by side differ if the palette has two different colors.
+  claim if not @has_all(@cycle_for(arms)) and Set.of(@colors).size >= 2 {
+    cycles.differs_all_round(result)
   }
 
+  claim if arms > 1 and @keeps_arms_apart(true) { cycles.differs_all_round(result) }
+
   usual = @cycle_for(arms)
-  if usual.all(entry => entry is some(color) and @has(color)) { return usual }
-  repeats(Set.of(@colors).keys(), arms)
+  if not @has_blend(usual) and not @needs_seam(arms) { return usual }
+  distinct = Set.of(@colors).keys()
+  if distinct is [first, second] { [first, second] } else { repeats(distinct, arms) }
 }
 
 // Goes through the colors a whole number of times, and skips as few as it takes to come out even.
-// The skips are spread round the head, so the last arm meets the first like any other two. But two
-// colors can't alternate round an odd number of arms, and there the last arm is like the first.
+// The skips are spread round the head, so the last arm meets the first like any other two.
 fn repeats(distinct: [Color], arms: ArmCount) -> Cycle {
   require distinct.size > 0
 
   claim result.size == arms
   claim every entry in result { entry is some(color) and distinct.has(color) }
   claim if arms >= 2 and distinct.size >= 3 and are_distinct(distinct) {
-    every place in 0..arms { result[place] != result[(place + 1) % arms] }
+    cycles.differs_all_round(result)
   }
 
   count = distinct.size

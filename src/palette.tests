@@ -101,6 +101,8 @@ test "with no blending, a family that had no blends keeps its colors" {
     (enamels, 34),
     (enamels, 55),
     (palette_of("teal"), 13),
+    (palette_of("teal,teal"), 13),
+    (palette_of("teal,gold"), 1),
     (palette_of("red,red,white"), 21),
     (palette_of("red,red,red,white"), 2),
   )
@@ -109,12 +111,12 @@ test "with no blending, a family that had no blends keeps its colors" {
 
 test "with no blending, the palette's colors take turns, and a repeated one counts once" {
   expect unblended_positions(enamels, 13) == [0, 1, 2, 3, 4, 0, 1, 3, 4, 0, 1, 2, 3]
-  expect unblended_positions(palette_of("black,white"), 5) == [0, 1, 0, 1, 0]
+  expect unblended_positions(palette_of("black,white"), 5) == [0, 1]
   expect unblended_positions(palette_of("red,white,#f00,black"), 5) == [0, 1, 3, 0, 1]
 }
 
 test "in place of blends, the colors keep their order, and get even shares of the arms" {
-  count = each(2..=12)
+  count = each(3..=12)
   given = Palette { colors: List.filled_by(count, at => colors.rgb(u8(at * 20), 0, 0)) }
   for arms in 2..=400 {
     if any length in 2..=count { arms % length == 0 } { continue }
@@ -127,7 +129,7 @@ test "in place of blends, the colors keep their order, and get even shares of th
     // Each arm has the next color, but for a few that skip one.
     steps =
       List.filled_by(arms, at => (positions[(at + 1) % arms] - positions[at]).floor_mod(count))
-    expect steps.all(step => step == 1 or step == 2 % count)
+    expect steps.all(step => step == 1 or step == 2)
     expect steps.count(step => step != 1) < count
   }
 }
@@ -136,16 +138,16 @@ test "in place of blends, the colors keep their order, and get even shares of th
 type Jar = red | white | black | teal
 type FewArms = Int where 1 <= it <= 400
 
-test "in place of blends, arms side by side differ, unless two colors go round an odd number" (
+test "in place of blends, arms side by side differ, and only two colors can fail to fit" (
   first: Jar,
   others: List<Jar>,
   arms: FewArms,
 ) {
   given = palette_of(([first] + others).map(jar => "{jar}").join(","))
   positions = unblended_positions(given, arms)
-  expect arms % positions.size == 0
-  if given.unblended_cycle_for(arms) == given.cycle_for(arms) { return }
-  alike =
-    List.filled_by(arms, at => positions[at] == positions[(at + 1) % arms]).count(same => same)
-  expect alike == if Set.of(given.colors).size == 2 { arms % 2 } else { 0 }
+  is_kept = given.unblended_cycle_for(arms) == given.cycle_for(arms)
+  is_misfit = not is_kept and Set.of(given.colors).size == 2 and arms % 2 == 1
+  expect (arms % positions.size != 0) == is_misfit
+  if is_kept { return }
+  for at, position in positions { expect position != positions[(at + 1) % positions.size] }
 }

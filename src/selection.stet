@@ -113,8 +113,11 @@ pub fn colorings(
     every coloring in result { defaults.has_all(coloring.cycle) }
   }
 
-  // Valid selections are never refused, and any others always are.
-  claim succeeds == every at in 0..selections.size { is_valid(selections, at, found) }
+  // Valid selections are refused only where two colors would leave a seam. Any others always are.
+  claim succeeds == every at, selected in selections {
+    is_valid(selections, at, found)
+      and not (is_palette_only and selected.cycle is none and defaults.needs_seam(selected.arms))
+  }
 
   var made = List<Coloring>()
   for at, selected in selections {
