@@ -939,3 +939,34 @@ test "default families that two colors fit are kept, and one arm keeps its one c
       == CommandResult { stdout: run_command("{head} {arms} -p teal,gold").stdout }
   })
 }
+
+test "seven arms get seven enamels, though two of the palette's shades are close" with scenarios {
+  with_tool(() => {
+    picture = run_command("-n 100 -a lucas --arms 7 -p turquoise,skyblue,indigo").stdout
+    expect Set.of(floret_colors(picture)).size == 7
+  })
+}
+
+// Floret 8 is on the next of the 13 arms from floret 0.
+test "close shades don't make a wide arm in a default family" with scenarios {
+  with_tool(() => {
+    painted = floret_colors(run_command("-n 200 -p ivory,beige,teal").stdout)
+    expect painted[0] != painted[8]
+  })
+}
+
+test "with --palette-only, close shades are laid out as any others are" with scenarios {
+  arguments = "-n 200 --arms 13 --palette-only --diameter 40 --enamels"
+  with_tool(() => {
+    expect run_command("{arguments} -p ivory,beige,linen").stdout == """
+      Enamel  Color    Scales  Area (mm2)
+      1       #fffff0  76      332.7
+      2       #faf0e6  64      272.1
+      3       #f5f5dc  60      256.7
+      Total            200     861.6
+
+      """
+    expect run_command("{arguments} -p ivory,beige,linen").stdout.replace("#faf0e6", "#000080")
+      == run_command("{arguments} -p ivory,beige,navy").stdout
+  })
+}
