@@ -40,6 +40,9 @@ pub fn Palette.cycle_for(self, arms: ArmCount) -> Cycle {
   // It leaves no arm without a color.
   claim not result.has(none)
 
+  // Arms side by side differ, however close the shades are.
+  claim if arms > 1 and @keeps_arms_apart(false) { cycles.differs_all_round(result) }
+
   count = @colors.size
   if arms == 1 or count == 1 { return [@colors[0]] }
   for length in reverse 2..=count {
@@ -68,7 +71,7 @@ pub spec fn Palette.has_all(self, cycle: Cycle) -> Bool {
 
 // Whether the jeweler is promised that arms side by side get different colors from this palette.
 pub spec fn Palette.keeps_arms_apart(self, is_palette_only: Bool) -> Bool {
-  @colors.all_distinct(color => color) and is_palette_only and @colors.size == 2
+  @colors.all_distinct(color => color) and @colors.size >= if is_palette_only { 2 } else { 3 }
 }
 
 pub fn Palette.last(self) -> Color { @colors[@colors.size - 1] }
