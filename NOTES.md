@@ -13,8 +13,9 @@
 3. Two florets are neighbors only if their cells really share a border, at any angle.
 4. Every spiral count is the index difference of real neighbors, and is never assumed from the
    angle or from Fibonacci numbers.
-5. A color cycle is used on a family only if its length divides the number of arms, so there's no
-   seam where the cycle meets itself.
+5. A color cycle is used on a family only if its length divides the number of arms, and no cycle
+   meets itself in a seam. A palette of three or more colors, all different, never gives two arms of
+   a family that are side by side the same enamel.
 6. A family gives one color to the whole of an arm, and its colors follow each other around the head
    in the order that I gave.
 7. When a picture, a template or a list is made, every family that I select either colors a scale or
@@ -72,9 +73,12 @@
 - A cycle from the palette has as many of its colors as divide the number of arms. If no two or more
   do, as with 13 or 89 arms, each arm gets its own blend of them. Blends of three colors or more go
   round the palette. Blends of two go from the first to the second, and then start again.
-- A blend that looks like the last arm's is replaced by the palette's color between them. If leaving
-  colors out would bring together one that the palette has twice, a cycle takes the palette's first
-  colors instead, or else fewer of them.
+- A blend that looks like the last arm's is replaced by the palette's color between them. If that
+  would give two arms side by side one enamel, the family keeps its blends, however faint. If the
+  shades are too close even for that, it's colored as with `--palette-only`. A palette that has a
+  color twice keeps any such pair.
+- If leaving colors out would bring together one that the palette has twice, a cycle takes the
+  palette's first colors instead, or else fewer of them.
 - With `--palette-only`, a family keeps its cycle from the palette if every color in it is one of
   the palette's. Otherwise its arms go through the palette's colors in order, again and again, from
   the first on floret 0's arm. A color that the palette has twice counts once there. To come out

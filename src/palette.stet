@@ -42,6 +42,7 @@ pub fn Palette.cycle_for(self, arms: ArmCount) -> Cycle {
 
   // Arms side by side differ, however close the shades are.
   claim if arms > 1 and @keeps_arms_apart(false) { cycles.differs_all_round(result) }
+  claim if @colors.size == 2 and arms % 2 == 0 { result == [@colors[0], @colors[1]] }
 
   count = @colors.size
   if arms == 1 or count == 1 { return [@colors[0]] }
@@ -57,7 +58,7 @@ pub fn Palette.cycle_for(self, arms: ArmCount) -> Cycle {
     }
   }
 
-  if @colors is [from, to] { ramps(from, to, arms) } else { @blends(arms) }
+  if @colors is [from, to] { ramps(from, to, arms) } else { @blends_kept_apart(arms) }
 }
 
 pub fn Palette.has(self, color: Color) -> Bool { @colors.has(color) }
@@ -118,7 +119,7 @@ fn repeats(distinct: [Color], arms: ArmCount) -> Cycle {
 
   claim result.size == arms
   claim every entry in result { entry is some(color) and distinct.has(color) }
-  claim if arms >= 2 and distinct.size >= 3 and are_distinct(distinct) {
+  claim if arms >= 2 and distinct.size >= 3 and distinct.all_distinct(color => color) {
     cycles.differs_all_round(result)
   }
 
@@ -139,12 +140,6 @@ fn repeats(distinct: [Color], arms: ArmCount) -> Cycle {
   List.filled_by(arms, place => distinct[place * steps / arms % count])
 }
 
-spec fn are_distinct(list: [Color]) -> Bool {
-  every later in 0..list.size {
-    every earlier in 0..later { list[earlier] != list[later] }
-  }
-}
-
 // Each arm is at least one color on from the last, and less than a whole lap.
 proof fn next_arm_differs(place: Int, arms: Int, count: Int, steps: Int) {
   require 0 <= place < arms, arms >= 2, count >= 3
@@ -158,6 +153,8 @@ proof fn next_arm_differs(place: Int, arms: Int, count: Int, steps: Int) {
 }
 
 fn has_alike_neighbors(cycle: Cycle) -> Bool {
+  claim result != cycles.differs_all_round(cycle)
+
   for at, color in cycle {
     if color == cycle[(at + 1) % cycle.size] { return true }
   }
@@ -175,8 +172,19 @@ fn ramps(from: Color, to: Color, arms: ArmCount) -> Cycle {
   List.filled_by(arms, place => mix(from, to, F64(place * laps % arms) / F64(arms - 1)))
 }
 
-// The blends go through the palette a whole number of times, so they meet themselves smoothly.
-fn Palette.blends(self, arms: ArmCount) -> Cycle {
+// Between close shades, the color that replaces a faint blend can be the last arm's own, so there
+// the faint blends stay. If there are too few shades even for that, the palette's colors take
+// turns. A palette that has a color twice asks for wide arms, and keeps them.
+fn Palette.blends_kept_apart(self, arms: ArmCount) -> Cycle {
+  bold = @blends(arms, least_distance)
+  if Set.of(@colors).size < @colors.size or not has_alike_neighbors(bold) { return bold }
+  faint = @blends(arms, 0.0)
+  if @has_blend(faint) and not has_alike_neighbors(faint) { faint } else { repeats(@colors, arms) }
+}
+
+// The blends go through the palette a whole number of times, so they meet themselves smoothly. One
+// that's within `too_close` of the last arm's color is replaced by a color of the palette's.
+fn Palette.blends(self, arms: ArmCount, too_close: F64) -> Cycle {
   count = @colors.size
   fewest_arms_per_lap = 4
   laps = max(1, arms / max(count, fewest_arms_per_lap))
@@ -187,7 +195,7 @@ fn Palette.blends(self, arms: ArmCount) -> Cycle {
     blend = mix(@colors[at], @colors[(at + 1) % count], F64(progress % arms) / F64(arms))
 
     // Where the palette turns back at a color, the blends on each side of it can look alike.
-    last = if distance(last, blend) > least_distance { blend } else { @colors[at] }
+    last = if distance(last, blend) > too_close { blend } else { @colors[at] }
     cycle.push(last)
   }
 

@@ -151,3 +151,16 @@ test "in place of blends, arms side by side differ, and only two colors can fail
   if is_kept { return }
   for at, position in positions { expect position != positions[(at + 1) % positions.size] }
 }
+
+test "shades with no blends between them take turns, with or without blending" {
+  given = palette_of(each("#000000,#000001,#000002", "#000000,#000002,#000001"))
+  arms = each(5, 7, 13, 89)
+  expect unblended_positions(given, arms) == unblended_positions(palette_of("red,lime,blue"), arms)
+  expect given.cycle_for(arms) == given.unblended_cycle_for(arms)
+}
+
+test "close shades that have room between them give each arm a blend of its own" {
+  given = palette_of(each("turquoise,skyblue,indigo", "red,crimson,white", "ivory,beige,linen"))
+  arms = each(5, 7, 11, 13)
+  expect Set.of(given.cycle_for(arms)).size == arms
+}
