@@ -970,3 +970,56 @@ test "with --palette-only, close shades are laid out as any others are" with sce
       == run_command("{arguments} -p ivory,beige,navy").stdout
   })
 }
+
+test "where florets shrink toward the rim, the report has the outer spirals" with scenarios {
+  with_tool(() => {
+    expect run_command("-n 100 --growth 0.2 --report").stdout.contains("giving way to 34")
+    expect run_command("-n 200 --growth 0.1 --report").stdout == """
+      200 florets, angle golden, growth 0.1
+
+      Ring  Florets  Radius   Dominant   Shares of border
+      1     0-2      0-26%    1 and 2    1 (52%), 2 (48%)
+      2     3-11     26-49%   3 and 5    5 (44%), 3 (29%), 8 (21%)
+      3     12-27    49-69%   8 and 13   8 (50%), 13 (38%), 5 (12%)
+      4     28-51    69-84%   13 and 21  13 (48%), 21 (43%), 8 (9%)
+      5     52-87    84-94%   21 and 34  21 (48%), 34 (42%), 13 (11%)
+      6     88-144   94-99%   34 and 55  34 (47%), 55 (43%), 21 (10%)
+      7     145-199  99-100%  55 and 89  89 (48%), 55 (46%), 34 (6%)
+
+      Zone                              Florets  Radius
+      1 and 2                           0-2      0-26%
+        1 and 2 giving way to 3 and 5   0-11     0-49%
+      3 and 5                           3-11     26-49%
+        3 and 5 giving way to 8 and 13  3-27     26-69%
+      8 and 13                          12-27    49-69%
+        8 giving way to 21              12-51    49-84%
+      13 and 21                         28-51    69-84%
+        13 giving way to 34             28-87    69-94%
+      21 and 34                         52-87    84-94%
+        21 giving way to 55             52-144   84-99%
+      34 and 55                         88-144   94-99%
+        34 giving way to 89             88-199   94-100%
+      55 and 89                         145-199  99-100%
+
+      Arms  Going outward     Cycle lengths that fit
+      1     clockwise         1
+      2     counterclockwise  1, 2
+      3     clockwise         1, 3
+      5     counterclockwise  1, 5
+      8     clockwise         1, 2, 4, 8
+      13    counterclockwise  1, 13
+      21    clockwise         1, 3, 7, 21
+      34    counterclockwise  1, 2, 17, 34
+      55    clockwise         1, 5, 11, 55
+      89    counterclockwise  1, 89
+
+      """
+  })
+}
+
+test "where florets shrink toward the rim, the family that leads there is colored" with scenarios {
+  with_tool(() => {
+    expect run_command("-n 200 --growth 0.1").stdout
+      == run_command("-n 200 --growth 0.1 --arms 89").stdout
+  })
+}
