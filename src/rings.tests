@@ -147,3 +147,23 @@ test "a ring is one floret wide, and the last takes up to half a ring more" (sam
     }
   }
 }
+
+fn narrowest_of(head: Design, first: Size, end: Size) -> F64 {
+  List.filled_by(end - first, at => head.width_of(first + at)).min() else panic("it has a floret")
+}
+
+fn expect_narrow_rings(head: Design) {
+  for ring in rings_of(head) {
+    across = head.radius_around(F64(ring.end)) - head.radius_around(F64(ring.first))
+    expect across <= 1.5 * narrowest_of(head, ring.first, ring.end)
+  }
+}
+
+test "no ring is over one and a half times as wide as its narrowest floret" (sample: Sample) {
+  expect_narrow_rings(sample.design())
+}
+
+// In these, one floret differs most from the next.
+test "nor is any ring in the smallest heads, at any growth" {
+  expect_narrow_rings(design(each(1..=8), "golden", F64(each(1..=100)) / 10.0))
+}
