@@ -5,6 +5,10 @@
   number of arms only where it would get blends, as `teal,gold,teal` would on 13. On 21 it's a cycle
   of three, and close shades such as `ivory,beige,ivory` get no blends, so those keep their wide
   arms. Would you rather have them refused too?
+- In a head of just two florets with a growth of about 6.1 to 8.3, both centers are within one width,
+  but a ring that held both would be up to 1.72 widths wide. Rule 11 wins there, so each floret has
+  a ring of its own, though you asked for no change at a growth of 1 or more. It only affects the
+  report. Is that all right?
 
 ## Rules that must always hold
 1. Every floret appears exactly once in the picture, the template and the list, with the same shape
@@ -25,6 +29,7 @@
    written in the picture and the template.
 10. With `--palette-only`, the picture, the template and the list have no enamel that isn't in my
     palette.
+11. No ring is more than one and a half times as wide as its narrowest floret.
 
 ## Other rules
 - Florets are numbered from 0 at the center. Floret 0 is straight above the center, and a positive
@@ -55,8 +60,10 @@
   less.
 - Without `--wall`, the picture's outlines are rounded more coarsely than the template's, though
   never by enough to leave their cells. The template is the one to measure.
-- A ring is one floret wide, and the last takes up to half a ring more. A border counts in the ring
-  of its later floret.
+- A ring is as wide as its narrowest floret. It takes each next floret whose center is less than
+  that width from its inner edge, counting that floret as one of its own. It takes all the florets
+  left just if, counting them all, the rim is under one and a half widths from that edge.
+- A border counts in the ring of its later floret.
 - Within about four rings of the rim, a border is measured as it would be if the head grew on, so
   that the rim isn't taken for a change of count. Who is a neighbor still comes from the real head.
 - A ring's dominant families are the two whose neighbors share the greatest length of border. The

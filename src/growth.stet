@@ -26,6 +26,11 @@ pub fn Design.width_of(self, floret: Size) -> F64 {
   (pi * (outer * outer - inner * inner)).sqrt()
 }
 
+// Returns the least width among the florets `first..=last`.
+pub fn Design.narrowest_width(self, first: Size, last: Size) -> F64 {
+  @width_of(if @growth < 1.0 { last } else { first })
+}
+
 // Returns the center of each floret. Floret 0 is the innermost.
 pub fn Design.place_florets(self) -> List<Point> {
   claim result.size == @florets

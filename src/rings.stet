@@ -59,16 +59,22 @@ fn florets_near_rim(design: Design) -> Size {
   (rings_near_rim * florets_per_ring).to_int_clamped(1, design.florets)
 }
 
-// A ring is one floret wide. The last also takes what's left, if that's under half a ring.
+// A ring is as wide as its narrowest floret. It takes all that's left, if that's under one and a
+// half such widths.
 fn end_of_ring(design: Design, first: Size) -> Size {
   require first < design.florets
   claim first < result <= design.florets
 
-  width = design.width_of(first)
-  outer = design.radius_around(F64(first)) + width
-  if outer + width / 2.0 > 1.0 { return design.florets }
+  inner = design.radius_around(F64(first))
+  if 1.0 - inner < 1.5 * design.narrowest_width(first, design.florets - 1) { return design.florets }
+
+  // The rim is too far, so the last floret is left out, even if its center is near enough.
   var end = first + 1
-  while end < design.florets and design.radius_around(F64(end) + 0.5) < outer { end += 1 }
+  while end < design.florets - 1
+      and design.radius_around(F64(end) + 0.5) < inner + design.narrowest_width(first, end) {
+    end += 1
+  }
+
   end
 }
 

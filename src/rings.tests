@@ -132,24 +132,26 @@ test "the second family dominates only with a tenth of the border, and the third
   expect "{Ring { first: 0, end: 10, families: found }.dominant()}" == expected
 }
 
-test "a ring is one floret wide, and the last takes up to half a ring more" (sample: Sample) {
-  head = sample.design()
-  centers = head.place_florets()
-  for ring in rings_of(head) {
-    inner = head.radius_around(F64(ring.first))
-    width = head.width_of(ring.first)
-    if ring.end == head.florets {
-      // With two florets and much growth, one width can hold both centers and be far from the rim.
-      expect 1.0 - inner < 1.5 * width or centers[ring.end - 1].length() < inner + width
-    } else {
-      expect centers[ring.end - 1].length() < inner + width <= centers[ring.end].length()
-      expect 1.0 - inner >= 1.5 * width
-    }
-  }
-}
-
 fn narrowest_of(head: Design, first: Size, end: Size) -> F64 {
   List.filled_by(end - first, at => head.width_of(first + at)).min() else panic("it has a floret")
+}
+
+test "a ring is as wide as its narrowest floret, and the last takes up to half a ring more" (
+  sample: Sample,
+) {
+  head = sample.design()
+  centers = head.place_florets()
+  for Ring { first, end, .. } in rings_of(head) {
+    inner = head.radius_around(F64(first))
+    expect (end == head.florets) == (1.0 - inner < 1.5 * narrowest_of(head, first, head.florets))
+    if end == head.florets { continue }
+    for floret in first + 1..=end {
+      is_near = centers[floret].length() - inner < narrowest_of(head, first, floret + 1)
+
+      // A ring that took the last floret would reach the rim, which is too far.
+      expect (floret < end) == (is_near and floret < head.florets - 1)
+    }
+  }
 }
 
 fn expect_narrow_rings(head: Design) {
@@ -166,4 +168,8 @@ test "no ring is over one and a half times as wide as its narrowest floret" (sam
 // In these, one floret differs most from the next.
 test "nor is any ring in the smallest heads, at any growth" {
   expect_narrow_rings(design(each(1..=8), "golden", F64(each(1..=100)) / 10.0))
+}
+
+test "two florets get a ring each, if one width holds both centers but is far from the rim" {
+  expect rings_of(design(2, "golden", 7.0)).map(ring => ring.end) == [1, 2]
 }
