@@ -1023,3 +1023,16 @@ test "where florets shrink toward the rim, the family that leads there is colore
       == run_command("-n 200 --growth 0.1 --arms 89").stdout
   })
 }
+
+test "with --palette-only, ribbons in the palette's last color lie on another" with scenarios {
+  arguments = "-n 200 --arms 34:gold,- -p teal,gold --palette-only --diameter 40 --enamels"
+  with_tool(() => {
+    expect run_command(arguments).stdout == """
+      Enamel  Color    Scales  Area (mm2)
+      1       #008080  121     485.0
+      2       #ffd700  79      376.5
+      Total            200     861.6
+
+      """
+  })
+}
