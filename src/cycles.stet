@@ -37,6 +37,10 @@ pub fn fit(take cycle: Cycle, arms: ArmCount, turn: Angle) -> Coloring? {
   Coloring { arms, cycle, turns: turn.whole_turns_in(arms), is_ribbons }
 }
 
+pub spec fn has_ribbon_in(colorings: [Coloring], color: Color) -> Bool {
+  any coloring in colorings { coloring.is_ribbons and coloring.cycle.has(color) }
+}
+
 // Where a floret's arm crosses the circle that floret 0 is on, clockwise from floret 0, in a full
 // turn of `arms` units. Sliding a floret inward along its arm takes away the arm's slant, which
 // leaves `turns / arms` of a turn for each floret before it.

@@ -124,6 +124,16 @@ fn make_output(options: Options) -> Output {
     }
   }
 
+  // With --palette-only, no ribbon vanishes into a ground that she didn't choose, unless every
+  // color in her palette is in some ribbon.
+  claim before painting.paint(_, _, colorings, ground) {
+    if options.palette_only and options.ground is none and cycles.has_ribbon_in(colorings, ground) {
+      every color: colors.Color {
+        if options.palette.has(color) { cycles.has_ribbon_in(colorings, color) }
+      }
+    }
+  }
+
   // She's told that a color isn't in her palette just when she gives one, whatever else is wrong.
   spec is_ground_refused =
     options.palette_only and options.ground is some(ground) and not options.palette.has(ground)
