@@ -96,7 +96,8 @@
   Colors are compared by value. `--metal` and the picture's shading aren't enamels.
 - A family with no gaps colors its arms even where their florets don't touch, if no other selected
   family is closer. Ribbons stop there. A scale that no family colors gets `--ground`. By default
-  that's #141c33, or the palette's last color with `--palette-only`.
+  that's #141c33. With `--palette-only`, it's the palette's last color that isn't in any cycle with
+  a gap, or its very last if they all are.
 - A family colors a scale when the scale takes its color from that family, and one scale is enough.
   It doesn't count that another family, or the ground, has the same color.
 - Each family in `--arms` that colors no scale gets one warning on standard error, in the order

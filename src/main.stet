@@ -32,6 +32,7 @@ data Options {
   arms: List<Selection>,
   palette: Palette = palette.enamels,  // the colors to make cycles from
   // give every scale one of the palette's colors, with the last as the default ground
+  // (if a ribbon has that one, the last that no ribbon has)
   palette_only: Bool,
   ground: Opaque?,  // the color of scales that no arm colors (#141c33 by default)
   // the color of the bezel, and of the bed under the scales
@@ -65,7 +66,7 @@ fn Options.real_size(self) -> Diameter {
 }
 
 fn Options.ground_color(self) -> colors.Color {
-  @ground else if @palette_only { @palette.last() } else { default_ground }
+  @ground else if @palette_only { selection.ground_under(@arms, @palette) } else { default_ground }
 }
 
 // Returns the families to color when none is selected. If two colors don't fit one that leads, the

@@ -782,6 +782,21 @@ test "with --palette-only, ribbons lie on the palette's last color" with scenari
   })
 }
 
+test "with --palette-only, the ground is the last color that's in no cycle with a gap"
+    with scenarios {
+  (arguments, ground) = each(
+    ("--arms 2:-,blue", "00ff00"),
+    ("--arms 2:-,blue --arms 3:-,lime,lime", "ff0000"),
+    ("--arms 2:-,blue --arms 3:-,red,lime", "0000ff"),
+    ("--arms 2:-,blue --ground blue", "0000ff"),
+    ("--arms 2:-,red", "0000ff"),
+  )
+  with_tool(() => {
+    picture = run_command("-n 5 -p red,lime,blue --palette-only {arguments}").stdout
+    expect floret_colors(picture)[0] == ground
+  })
+}
+
 test "the ground is the one given, or else the palette's last only with --palette-only"
     with scenarios {
   (arguments, ground) = each(

@@ -75,7 +75,10 @@ pub spec fn Palette.keeps_arms_apart(self, is_palette_only: Bool) -> Bool {
   @colors.all_distinct(color => color) and @colors.size >= if is_palette_only { 2 } else { 3 }
 }
 
-pub fn Palette.last(self) -> Color { @colors[@colors.size - 1] }
+// Returns the last color that isn't taken, or the very last if they all are.
+pub fn Palette.last_except(self, is_taken: fn(Color) -> Bool) -> Color {
+  @colors.last_where(color => not is_taken(color)) else @colors[@colors.size - 1]
+}
 
 fn Palette.has_blend(self, cycle: Cycle) -> Bool {
   cycle.any(entry => entry is some(color) and not @has(color))

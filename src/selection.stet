@@ -61,6 +61,15 @@ pub fn check_colors(selections: [Selection], ground: Color, stock: Palette) {
   if not stock.has(ground) { fail NotInPalette { color: ground } }
 }
 
+// Returns a ground from the palette, in which no ribbon vanishes if that can be helped.
+pub fn ground_under(selections: [Selection], stock: Palette) -> Color {
+  stock.last_except(color => selections.any(selected => selected.has_ribbon_in(color)))
+}
+
+fn Selection.has_ribbon_in(self, color: Color) -> Bool {
+  @cycle is some(cycle) and cycle.has(none) and cycle.has(color)
+}
+
 // Whether the selection at this position is for a real family that no earlier one has taken, and
 // any cycle that comes with it fits.
 pub spec fn is_valid(selections: [Selection], at: Int, found: [ArmCount]) -> Bool {
