@@ -56,6 +56,11 @@ pub fn Angle.whole_turns_in(self, steps: Size) -> Size {
   Int((2 * i128(steps) * @numerator + @denominator) / (2 * i128(@denominator)))
 }
 
+// Whether this many steps stop short of that whole number of turns.
+pub fn Angle.falls_short_after(self, steps: Size) -> Bool {
+  i128(steps) * @numerator < i128(@whole_turns_in(steps)) * @denominator
+}
+
 // Returns how far this many steps go past that whole number of turns, from -0.5 to 0.5.
 pub fn Angle.slant_after(self, steps: Size) -> F64 {
   excess = i128(steps) * @numerator - i128(@whole_turns_in(steps)) * @denominator

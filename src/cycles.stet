@@ -14,11 +14,13 @@ pub spec fn differs_all_round(cycle: Cycle) -> Bool {
 }
 
 // The florets of one arm are `arms` apart, and between two of them the head makes `turns` whole
-// turns, give or take the arm's own slant.
+// turns, give or take the arm's own slant. If it's a little less, the arm winds counterclockwise as
+// it goes outward.
 pub type Coloring {
   pub readonly arms: ArmCount,
   pub readonly cycle: Cycle,
   pub readonly turns: Size,
+  pub readonly is_counterclockwise: Bool,
   pub readonly is_ribbons: Bool,
 }
   // A cycle is used on a family only if its length divides the number of arms.
@@ -30,11 +32,16 @@ pub type Coloring {
 pub fn fit(take cycle: Cycle, arms: ArmCount, turn: Angle) -> Coloring? {
   claim (result is not none) == ((old cycle).size > 0 and arms % (old cycle).size == 0)
   claim if result is some(coloring) { coloring.arms == arms and coloring.cycle == old cycle }
-  claim if result is some(coloring) { coloring.turns == turn.whole_turns_in(arms) }
+  claim if result is some(coloring) { coloring.follows(turn) }
 
   if cycle.is_empty() or arms % cycle.size != 0 { return none }
   is_ribbons = cycle.has(none)
-  Coloring { arms, cycle, turns: turn.whole_turns_in(arms), is_ribbons }
+  is_counterclockwise = turn.falls_short_after(arms)
+  Coloring { arms, cycle, turns: turn.whole_turns_in(arms), is_counterclockwise, is_ribbons }
+}
+
+pub spec fn Coloring.follows(self, turn: Angle) -> Bool {
+  @turns == turn.whole_turns_in(@arms) and @is_counterclockwise == turn.falls_short_after(@arms)
 }
 
 pub spec fn has_ribbon_in(colorings: [Coloring], color: Color) -> Bool {
@@ -45,6 +52,14 @@ pub spec fn has_ribbon_in(colorings: [Coloring], color: Color) -> Bool {
 // turn of `arms` units. Sliding a floret inward along its arm takes away the arm's slant, which
 // leaves `turns / arms` of a turn for each floret before it.
 pub spec fn Coloring.bearing_of(self, floret: Size) -> Int { floret * @turns % @arms }
+
+// Arms that lie along one curve have the same bearing. So this slides an arm's first floret not
+// quite all the way, which leaves it a little to the side that the curve winds to, and the more so
+// the later it is. It's clockwise from floret 0, in a full turn of `arms * arms` units.
+pub spec fn Coloring.heading_of(self, floret: Size) -> Int {
+  lean = if @is_counterclockwise { -(floret % @arms) } else { floret % @arms }
+  (@bearing_of(floret) * @arms + lean).floor_mod(@arms * @arms)
+}
 
 // Returns the place of a floret's arm, counting clockwise from the arm of floret 0.
 pub fn Coloring.place_of(self, floret: Size) -> Int {
@@ -81,9 +96,9 @@ pub proof fn arm_has_one_color(coloring: Coloring, floret: Size, other: Size) {
   claim coloring.color_of(floret) == coloring.color_of(other)
 }
 
-// An arm that's farther clockwise has a later place.
+// An arm that's farther clockwise has a later place, even along one curve.
 pub proof fn places_go_clockwise(coloring: Coloring, floret: Size, other: Size) {
-  require coloring.bearing_of(floret) < coloring.bearing_of(other)
+  require coloring.heading_of(floret) < coloring.heading_of(other)
   claim coloring.place_of(floret) < coloring.place_of(other)
 
   place_is_near_bearing(coloring, floret)

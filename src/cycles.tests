@@ -5,9 +5,9 @@ test "a cycle fits only if its length divides the number of arms" {
   expect lengths == [1, 5, 11, 55]
 }
 
-test "each arm has a place of its own" (arms_less_one: u8, turns: u8) {
+test "each arm has a place of its own" (arms_less_one: u8, turns: u8, is_counterclockwise: Bool) {
   arms = Int(arms_less_one) + 1
-  coloring = Coloring { arms, cycle: grays(1), turns, is_ribbons: false }
+  coloring = Coloring { arms, cycle: grays(1), turns, is_counterclockwise, is_ribbons: false }
   places = List.filled_by(arms, floret => coloring.place_of(floret))
   expect places.sorted() == List.filled_by(arms, place => place)
 }
@@ -47,5 +47,19 @@ test "at any angle, the places follow the arms' real directions" (steps: u16, ar
     direction = (slid + 1e-9).floor_mod(1.0)
     expect direction > last - 1e-9
     last = direction
+  }
+}
+
+test "at the opposite angle, the places go round the other way" (steps: u16, arms_less_one: u8) {
+  arms = Int(arms_less_one) + 1
+  turn = design(1, "{steps}/36001turn", 1.0).angle
+  opposite = design(1, "-{steps}/36001turn", 1.0).angle
+
+  // Arms that lie along one straight ray are their own mirror image, and are never a family.
+  if turn.slant_after(arms) == 0.0 and arms.gcd(turn.whole_turns_in(arms)) > 1 { return }
+  coloring = fit(grays(1), arms, turn) else panic("one color fits")
+  mirrored = fit(grays(1), arms, opposite) else panic("one color fits")
+  for floret in 0..arms {
+    expect (coloring.place_of(floret) + mirrored.place_of(floret)) % arms == 0
   }
 }

@@ -100,7 +100,7 @@ pub fn colorings(
 
   // Its arms are put in order by this head's angle.
   claim if succeeds {
-    every coloring in result { coloring.turns == turn.whole_turns_in(coloring.arms) }
+    every coloring in result { coloring.follows(turn) }
   }
 
   // One that came with no cycle gets the palette's.
