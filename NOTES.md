@@ -9,6 +9,10 @@
   but a ring that held both would be up to 1.72 widths wide. Rule 11 wins there, so each floret has
   a ring of its own, though you asked for no change at a growth of 1 or more. It only affects the
   report. Is that all right?
+- "Side by side" (rule 5) is taken to mean next in the clockwise order. Where several arms lie along
+  each of several curves, a curve's last arm also touches its first, and they can share an enamel,
+  as florets 12 and 14 do in `-n 60 -a 177 --arms 14 -p red,lime,blue`. I've seen no such family
+  dominate a ring. Should it be refused?
 
 ## Rules that must always hold
 1. Every floret appears exactly once in the picture, the template and the list, with the same shape
@@ -20,8 +24,8 @@
 5. A color cycle is used on a family only if its length divides the number of arms, and no cycle
    meets itself in a seam. A palette of three or more colors, all different, never gives two arms of
    a family that are side by side the same enamel.
-6. A family gives one color to the whole of an arm, and its colors follow each other around the head
-   in the order that I gave.
+6. A family gives one color to the whole of an arm, and its colors go clockwise in the order that I
+   gave, at any angle.
 7. When a picture, a template or a list is made, every family that I select either colors a scale or
    is named in a warning, and never both.
 8. A warning never changes the output or the exit status, and never appears in the SVG or the list.
@@ -77,6 +81,9 @@
   dominates. Selecting any other, or one twice, is refused.
 - A cycle starts on floret 0's arm and goes clockwise. Its gaps count toward its length. If that
   doesn't divide the arms, it's refused, and the message gives the lengths that fit.
+- Several arms of a family can lie along one curve, as 3 do at 10 degrees. They take their colors
+  in clockwise order along it, so inward if it winds counterclockwise. An arm that goes exactly half
+  a turn from one floret to the next counts as winding counterclockwise.
 - A cycle from the palette has as many of its colors as divide the number of arms. If no two or more
   do, as with 13 or 89 arms, each arm gets its own blend of them. Blends of three colors or more go
   round the palette. Blends of two go from the first to the second, and then start again.

@@ -63,15 +63,16 @@ pub spec fn Coloring.heading_of(self, floret: Size) -> Int {
 
 // Returns the place of a floret's arm, counting clockwise from the arm of floret 0.
 pub fn Coloring.place_of(self, floret: Size) -> Int {
-  claim 0 <= result < @arms by { place_is_near_bearing(self, floret) }
+  claim 0 <= result < @arms
   claim if floret == 0 { result == 0 }
 
   // Each floret is `turns` arms farther round than the last. If that shares a factor with the
   // number of arms, several arms run along one curve, and they take the places that would be
-  // skipped.
+  // skipped, in the direction that the curve winds.
   remainder = floret % @arms
   curves = @arms / @arms.gcd(@turns)
-  Int(i128(remainder) * @turns % @arms) + remainder / curves
+  along = if @is_counterclockwise { -(remainder / curves) } else { remainder / curves }
+  (Int(i128(remainder) * @turns % @arms) + along).floor_mod(@arms)
 }
 
 fn Coloring.color_at(self, place: Size) -> Color? { @cycle[place % @cycle.size] }
@@ -101,8 +102,14 @@ pub proof fn places_go_clockwise(coloring: Coloring, floret: Size, other: Size) 
   require coloring.heading_of(floret) < coloring.heading_of(other)
   claim coloring.place_of(floret) < coloring.place_of(other)
 
-  place_is_near_bearing(coloring, floret)
-  place_is_near_bearing(coloring, other)
+  place_is_near_curve(coloring, floret)
+  place_is_near_curve(coloring, other)
+  if coloring.curve_of(floret) == coloring.curve_of(other) {
+    later_is_farther_along(coloring, floret, other)
+    later_is_farther_along(coloring, other, floret)
+  } else {
+    curves_are_apart(coloring, floret, other)
+  }
 }
 
 // Each arm has one place, and no two share it. So no place is skipped either.
@@ -112,7 +119,6 @@ pub proof fn each_arm_has_its_own_place(coloring: Coloring, floret: Size, other:
 
   if coloring.place_of(floret) == coloring.place_of(other) {
     same_place_is_same_arm(coloring, floret, other)
-    same_place_is_same_arm(coloring, other, floret)
   }
 }
 

@@ -41,11 +41,13 @@ test "at any angle, the places follow the arms' real directions" (steps: u16, ar
   turn = design(1, "{steps}/36001turn", 1.0).angle
   coloring = fit(grays(1), arms, turn) else panic("one color fits")
   slant = (turn.direction_after(arms) + 0.5).floor_mod(1.0) - 0.5
+
+  // Each floret slides not quite all the way, so that the arms of one curve stay in their order.
+  slide = slant / F64(arms) * (1.0 - 1.0 / F64(arms))
   var last = -1.0
   for floret in List.filled_by(arms, floret => floret).sorted_by(at => coloring.place_of(at)) {
-    slid = turn.direction_after(floret) - slant * F64(floret) / F64(arms)
-    direction = (slid + 1e-9).floor_mod(1.0)
-    expect direction > last - 1e-9
+    direction = (turn.direction_after(floret) - slide * F64(floret) + 1e-12).floor_mod(1.0)
+    expect direction > last - 1e-12
     last = direction
   }
 }

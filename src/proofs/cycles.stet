@@ -5,14 +5,69 @@ part of cycles
 // curve.
 spec fn Coloring.arms_per_curve(self) -> Int { @arms.gcd(@turns) }
 
-// Bearings are that far apart, so the arms of one curve have room for places of their own.
-proof fn place_is_near_bearing(coloring: Coloring, floret: Size) {
+// How many arms of the same curve come before this floret's.
+spec fn Coloring.along_curve(self, floret: Size) -> Int {
+  floret % @arms / (@arms / @arms_per_curve())
+}
+
+// An arm's bearing, but a full turn for the arms that are just counterclockwise of floret 0's.
+spec fn Coloring.curve_of(self, floret: Size) -> Int {
+  is_behind = @is_counterclockwise and @bearing_of(floret) == 0 and floret % @arms > 0
+  if is_behind { @arms } else { @bearing_of(floret) }
+}
+
+// The place and the heading are both on the side of the curve that it winds to.
+proof fn place_is_near_curve(coloring: Coloring, floret: Size) {
+  spec arms = coloring.arms
+  spec curve = coloring.curve_of(floret)
+  spec along = coloring.along_curve(floret)
+  claim curve % coloring.arms_per_curve() == 0 and 0 <= along < coloring.arms_per_curve()
+  claim if coloring.is_counterclockwise {
+    coloring.place_of(floret) == curve - along
+      and coloring.heading_of(floret) == curve * arms - floret % arms
+  } else {
+    coloring.place_of(floret) == curve + along
+      and coloring.heading_of(floret) == curve * arms + floret % arms
+  }
+
+  bearings_are_apart(coloring, floret)
+  if curve == arms { later_is_farther_along(coloring, 0, floret) }
+}
+
+proof fn curves_are_apart(coloring: Coloring, floret: Size, other: Size) {
+  require coloring.heading_of(floret) <= coloring.heading_of(other)
+  require coloring.curve_of(floret) != coloring.curve_of(other)
+  claim coloring.curve_of(floret) + coloring.arms_per_curve() <= coloring.curve_of(other)
+
+  place_is_near_curve(coloring, floret)
+  place_is_near_curve(coloring, other)
+  prove coloring.curve_of(floret) < coloring.curve_of(other)
+}
+
+proof fn later_is_farther_along(coloring: Coloring, floret: Size, other: Size) {
+  spec arms = coloring.arms
+
+  require coloring.bearing_of(floret) == coloring.bearing_of(other)
+
+  claim if floret % arms < other % arms {
+    coloring.along_curve(floret) < coloring.along_curve(other)
+  }
+
+  bearings_are_apart(coloring, floret)
+  bearings_are_apart(coloring, other)
+  if floret % arms < other % arms {
+    same_bearing_is_far(arms, coloring.turns, floret % arms, other % arms)
+  }
+}
+
+// Bearings are a curve's worth of arms apart, so those arms have room for places of their own.
+proof fn bearings_are_apart(coloring: Coloring, floret: Size) {
   spec arms = coloring.arms
   spec common = coloring.arms_per_curve()
   spec bearing = coloring.bearing_of(floret)
   claim bearing == floret % arms * coloring.turns % arms
   claim bearing % common == 0 and bearing + common <= arms
-  claim 0 <= floret % arms / (arms / common) < common
+  claim 0 <= coloring.along_curve(floret) < common
 
   remainder_keeps_factor(floret, coloring.turns, arms, common)
 }
@@ -28,23 +83,20 @@ proof fn remainder_keeps_factor(steps: Int, turns: Int, arms: Int, factor: Int) 
 
 proof fn same_place_is_same_arm(coloring: Coloring, floret: Size, other: Size) {
   require coloring.place_of(floret) == coloring.place_of(other)
-  claim floret % coloring.arms >= other % coloring.arms
+  claim floret % coloring.arms == other % coloring.arms
 
-  spec arms = coloring.arms
-  if coloring.bearing_of(floret) < coloring.bearing_of(other) {
+  if coloring.heading_of(floret) < coloring.heading_of(other) {
     places_go_clockwise(coloring, floret, other)
   }
 
-  if coloring.bearing_of(other) < coloring.bearing_of(floret) {
+  if coloring.heading_of(other) < coloring.heading_of(floret) {
     places_go_clockwise(coloring, other, floret)
   }
 
-  // So they're on one curve, and in the same round of the curves.
-  prove coloring.bearing_of(floret) == coloring.bearing_of(other)
-  place_is_near_bearing(coloring, other)
-  if floret % arms < other % arms {
-    same_bearing_is_far(arms, coloring.turns, floret % arms, other % arms)
-  }
+  // So they have one heading, which puts them on one curve.
+  place_is_near_curve(coloring, floret)
+  place_is_near_curve(coloring, other)
+  prove coloring.curve_of(floret) == coloring.curve_of(other)
 }
 
 // Two arms with the same bearing are at least a whole round of the curves apart.
