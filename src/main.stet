@@ -72,6 +72,23 @@ fn Options.ground_color(self) -> colors.Color {
 // Returns the families to color when none is selected. If two colors don't fit one that leads, the
 // even families replace them all. With no even family, the leading ones stay, and are refused.
 fn Options.default_families(self, all_rings: [Ring]) -> List<ArmCount> {
+  // Each is a family of this head, and is chosen once.
+  claim every arms in result {
+    any ring in all_rings {
+      any family in ring.families { family.arms == arms }
+    }
+  }
+
+  claim every at, arms in result { not result[..at].has(arms) }
+
+  // Two colors fit them all, unless there's no even family.
+  claim every arms in result {
+    if @palette_only and @palette.needs_seam(arms) {
+      result == painting.leading_families(all_rings)
+        and painting.even_families(all_rings).is_empty()
+    }
+  }
+
   leading = painting.leading_families(all_rings)
   if not @palette_only or not leading.any(arms => @palette.needs_seam(arms)) { return leading }
   even = painting.even_families(all_rings)
