@@ -53,8 +53,6 @@ proof fn later_is_farther_along(coloring: Coloring, floret: Size, other: Size) {
     coloring.along_curve(floret) < coloring.along_curve(other)
   }
 
-  bearings_are_apart(coloring, floret)
-  bearings_are_apart(coloring, other)
   if floret % arms < other % arms {
     same_bearing_is_far(arms, coloring.turns, floret % arms, other % arms)
   }
