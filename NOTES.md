@@ -5,14 +5,14 @@
   number of arms only where it would get blends, as `teal,gold,teal` would on 13. On 21 it's a cycle
   of three, and close shades such as `ivory,beige,ivory` get no blends, so those keep their wide
   arms. Would you rather have them refused too?
-- In a head of just two florets with a growth of about 6.1 to 8.3, both centers are within one width,
-  but a ring that held both would be up to 1.72 widths wide. Rule 11 wins there, so each floret has
-  a ring of its own, though you asked for no change at a growth of 1 or more. It only affects the
-  report. Is that all right?
+- In a head of just two florets with a growth of about 6.1 to 8.3, both centers are within one
+  width, but a ring that held both would be up to 1.72 widths wide. Rule 11 wins there, so each
+  floret has a ring of its own, though you asked for no change at a growth of 1 or more. It only
+  affects the report. Is that all right?
 - "Side by side" (rule 5) is taken to mean next in the clockwise order. Where several arms lie along
   each of several curves, a curve's last arm also touches its first, and they can share an enamel,
-  as florets 12 and 14 do in `-n 60 -a 177 --arms 14 -p red,lime,blue`. I've seen no such family
-  dominate a ring. Should it be refused?
+  as florets 12 and 14 do in `-n 60 -a 177 --arms 14 -p red,lime,blue`. I've only seen such a family
+  dominate a ring in tiny heads at a growth of 0.1. Should it be refused?
 
 ## Rules that must always hold
 1. Every floret appears exactly once in the picture, the template and the list, with the same shape
