@@ -1,12 +1,28 @@
-import colors
+// The setups and slow models that the tests of several modules share.
+import colors { Color }
 import ./angle { Angle }
+import ./cells
 import ./geometry { Point }
 import ./growth { Design, FloretCount, Growth }
+import ./palette { Palette }
 import ./polygon { Polygon, Side }
+import ./rings { Ring }
+import ./scales { Scale }
 
 pub fn design(florets: FloretCount, angle_text: Str, growth_factor: Growth) -> Design {
   turn = Angle.read(angle_text) else panic("the test's angle is valid")
   Design { florets, angle: turn, growth: growth_factor }
+}
+
+pub fn cells_of(head: Design) -> List<Polygon> { cells.find(head.place_florets()) }
+pub fn rings_of(head: Design) -> List<Ring> { rings.find(head, cells_of(head)) }
+pub fn palette_of(names: Str) -> Palette { Palette.read(names) else panic("these are colors") }
+
+// These two are for tests of shapes, in which the colors don't matter.
+pub fn all_black(count: Size) -> List<Color> { List.filled(count, colors.rgb(0, 0, 0)) }
+
+pub fn black_scales(all_cells: [Polygon]) -> List<Scale> {
+  scales.fit(all_cells, all_black(all_cells.size))
 }
 
 // A design for generated tests. Simple fractions of a turn make the hardest heads, since their
@@ -85,6 +101,6 @@ pub fn distance_to_outline(core: Polygon, point: Point) -> F64 {
 }
 
 // Returns this many different colors.
-pub fn grays(count: Size) -> List<colors.Color?> {
+pub fn grays(count: Size) -> List<Color?> {
   List.filled_by(count, level => colors.rgb(u8(level), u8(level), u8(level)))
 }

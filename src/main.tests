@@ -3,7 +3,7 @@ import math { tau }
 import sim
 import server/scenarios { CommandResult, read_file, run_command }
 import ./geometry { Point }
-import ./helpers { Job, Sample, design }
+import ./helpers { Job, Sample, cells_of, design, palette_of, rings_of }
 import ./viewer
 
 fn with_tool(scene: fn()) { scenarios.run(main, autostart: false, scene) }
@@ -48,7 +48,7 @@ fn expect_fitted_shapes(picture: Str, head: Design) {
   bed = view.disks.min() else panic("the scales have a bed")
   expect view.disks.all(radius => radius <= view.reach)
   expect view.shapes.size == head.florets
-  for floret, cell in cells.find(head.place_florets()) {
+  for floret, cell in cells_of(head) {
     shape = view.shapes[floret]
     expect shape.id == "floret-{floret}"
     drawn = viewer.trace_path(shape.path)
@@ -257,7 +257,7 @@ test "a family can be selected just when two neighbors have its index difference
   set_time_limit(120s)
   head = sample.design()
   var differences = Set<Int>()
-  for floret, cell in cells.find(head.place_florets()) {
+  for floret, cell in cells_of(head) {
     differences.extend(cell.sides.filter_map(side => side.neighbor.map(other => floret - other)))
   }
 
@@ -347,8 +347,8 @@ test "a selected family is either in the picture or warned of, and never both" (
     with scenarios {
   set_time_limit(120s)
   head = sample.design()
-  all_rings = rings.find(head, cells.find(head.place_florets()))
-  var unused = Set.of(all_rings.flat_map(ring => ring.families.map(family => family.arms))).keys()
+  var unused =
+    Set.of(rings_of(head).flat_map(ring => ring.families.map(family => family.arms))).keys()
   var arguments = "-n {head.florets} -a {head.angle} -g {head.growth}"
   var selected = List<(Int, Text, Bool)>()
   for at in 0..min(unused.size, 1 + Sim.below(4)) {
@@ -487,7 +487,7 @@ fn expect_walls(paths: [Text], unit: F64, options: Options) {
   millimeters = options.real_size() * 50.0 / 109.0
   head = Design { florets: options.florets, angle: options.angle, growth: options.growth }
   expect paths.size == head.florets
-  for floret, cell in cells.find(head.place_florets()) {
+  for floret, cell in cells_of(head) {
     for point in viewer.trace_path(paths[floret]) {
       gaps = cell.sides.map(side => -side.height_of(point.times(1.0 / unit)) * millimeters)
       expect gaps.all(gap => gap > wall / 2.0 - 0.0005)
@@ -890,10 +890,9 @@ test "with --palette-only, no picture, template or list has an enamel outside th
 ) {
   set_time_limit(120s)
   stock = List.filled_by<Text>(1 + Sim.below(6), _ => Sim.below(1 << 24).hex(6))
-  given = Palette.read("#{stock.join(",#")}") else panic("these are colors")
+  given = palette_of("#{stock.join(",#")}")
   var options = Options { ..options_with_room(job), palette: given, palette_only: true }
-  head = job.sample.design()
-  all_rings = rings.find(head, cells.find(head.place_florets()))
+  all_rings = rings_of(job.sample.design())
   found = all_rings.flat_map(ring => copy ring.families)
   if found.size > 0 and Sim.below(2) == 0 {
     arms = found[Sim.below(found.size)].arms

@@ -1,6 +1,5 @@
 import colors
-import ./cells
-import ./helpers { Job, distance_to_outline }
+import ./helpers { Job, black_scales, cells_of, distance_to_outline }
 import ./polygon { Side }
 import ./viewer
 
@@ -17,10 +16,7 @@ fn expect_exact(scale: Scale, diameter: Diameter) {
 
 test "all along its arcs, an exact outline is within half of 0.001 mm of its scale" (job: Job) {
   set_time_limit(120s)
-  all_cells = cells.find(job.sample.design().place_florets())
-  for scale in scales.fit(all_cells, List.filled(all_cells.size, colors.rgb(0, 0, 0))) {
-    expect_exact(scale, job.diameter())
-  }
+  for scale in black_scales(cells_of(job.sample.design())) { expect_exact(scale, job.diameter()) }
 }
 
 test "so is one round the tip of a wedge, where an arc is almost a half circle" {

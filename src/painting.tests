@@ -1,7 +1,6 @@
 import ./angle
-import ./cells
 import ./families { Family }
-import ./helpers { design, grays }
+import ./helpers { cells_of, design, grays, rings_of }
 import ./palette
 
 const ground = colors.rgb(1, 2, 3)
@@ -12,7 +11,7 @@ fn golden_coloring(arms: ArmCount, length: Size) -> Coloring {
 
 fn sunflower_paints(colorings: [Coloring]) -> List<Paint> {
   head = design(800, "golden", 1.0)
-  paint(head, cells.find(head.place_florets()), colorings, ground)
+  paint(head, cells_of(head), colorings, ground)
 }
 
 fn paint_sunflower(colorings: [Coloring]) -> List<Color> {
@@ -30,8 +29,7 @@ test "the families that lead are found from the center outward" {
     (800, "10", "[1, 36]"),
     (1, "golden", "[]"),
   )
-  head = design(florets, turn, 1.8)
-  expect "{leading_families(rings.find(head, cells.find(head.place_florets())))}" == expected
+  expect "{leading_families(rings_of(design(florets, turn, 1.8)))}" == expected
 }
 
 test "a family is chosen if it leads in two rings, even apart, or at the rim" {

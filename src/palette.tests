@@ -1,3 +1,5 @@
+import ./helpers { palette_of }
+
 test "a palette is read from names and hex digits" {
   expect Palette.read("teal, #F00")?.text() == "#008080,#ff0000"
   expect Palette.read(each("", "teal,", "tael", "transparent", "#ff000080")) is none
@@ -11,8 +13,7 @@ test "a family gets as many of the palette's own colors as fit" {
 }
 
 fn lightness_of_arms(names: Str, arms: ArmCount) -> List<F64> {
-  given = Palette.read(names) else panic("these are colors")
-  given.cycle_for(arms).filter_map(entry => entry?.to_oklab()).map(lab => lab.0)
+  palette_of(names).cycle_for(arms).filter_map(entry => entry?.to_oklab()).map(lab => lab.0)
 }
 
 test "a prime number of arms gets blends, with no larger step where they meet" {
@@ -62,7 +63,7 @@ test "from a palette of distinct colors, arms that lie side by side are easy to 
   names = ["black", "white", "red", "lime", "blue", "yellow", "magenta"]
   (first, count) = (each(0..7), each(2..=7))
   words = List.filled_by(count, at => names[(first + at) % names.size])
-  given = Palette.read(words.join(",")) else panic("these are colors")
+  given = palette_of(words.join(","))
   for arms in 2..=400 {
     cycle = given.cycle_for(arms)
     expect_arms_apart(cycle)
@@ -76,16 +77,14 @@ test "from a palette of distinct colors, arms that lie side by side are easy to 
 
 test "arms side by side are easy to tell apart from a palette of shades, or one with a repeat" {
   names = each("black,gray,white", "navy,blue,white", "white,navy,blue", "red,white,red,black")
-  given = Palette.read(names) else panic("these are colors")
+  given = palette_of(names)
   for arms in 2..=400 { expect_arms_apart(given.cycle_for(arms)) }
 }
 
 test "a color that's given twice in a row stays on two arms in a row" {
-  given = Palette.read("red,red,white") else panic("these are colors")
+  given = palette_of("red,red,white")
   expect given.cycle_for(21) == given.colors.map(color => some(color))
 }
-
-fn palette_of(names: Str) -> Palette { Palette.read(names) else panic("these are colors") }
 
 // Returns the place in the palette of each color in the unblended cycle.
 fn unblended_positions(given: Palette, arms: ArmCount) -> List<Int> {

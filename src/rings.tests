@@ -1,7 +1,5 @@
 import ./cells
-import ./helpers { Sample, design }
-
-fn rings_of(head: Design) -> List<Ring> { find(head, cells.find(head.place_florets())) }
+import ./helpers { Sample, cells_of, design, rings_of }
 
 // Returns each set of dominant counts once, from floret 30 outward.
 fn counts_outward(head: Design) -> List<List<ArmCount>> {
@@ -39,7 +37,7 @@ test "a sunflower's counts never go down toward the rim" (sunflower: Sunflower) 
 test "a ring has the same shares at the rim as deep inside a larger head" (sunflower: Sunflower) {
   set_time_limit(120s)
   whole = sunflower.design()
-  whole_cells = cells.find(whole.place_florets())
+  whole_cells = cells_of(whole)
 
   // This is the middle of the same head, enlarged.
   kept = whole.florets / 2
@@ -62,7 +60,7 @@ test "one floret has no families" {
 }
 
 test "a ring has all its florets' index differences, strongest first" (sample: Sample) {
-  all_cells = cells.find(sample.design().place_florets())
+  all_cells = cells_of(sample.design())
   for ring in find(sample.design(), all_cells) {
     var differences = Set<Int>()
     for floret in ring.first..ring.end {
@@ -106,7 +104,7 @@ test "a family's share is its part of the border between a ring's florets and ea
 ) {
   set_time_limit(120s)
   head = sample.design()
-  all_cells = cells.find(head.place_florets())
+  all_cells = cells_of(head)
   depth = florets_near_rim(head)
   grown = cells.find(head.place_florets_and(depth))
   for ring in find(head, all_cells) {

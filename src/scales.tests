@@ -1,8 +1,7 @@
-import ./cells
-import ./helpers { Sample, design }
+import ./helpers { Sample, black_scales, cells_of, design }
 
 fn expect_scales_fit(all_cells: [Polygon]) {
-  for floret, scale in fit(all_cells, List.filled(all_cells.size, colors.rgb(0, 0, 0))) {
+  for floret, scale in black_scales(all_cells) {
     expect scale.core.sides.size >= 3 and scale.margin > 0.0
     for wall in all_cells[floret].sides {
       for corner in scale.core.sides {
@@ -13,9 +12,9 @@ fn expect_scales_fit(all_cells: [Polygon]) {
 }
 
 test "each scale is inside its own cell, with a margin" (sample: Sample) {
-  expect_scales_fit(cells.find(sample.design().place_florets()))
+  expect_scales_fit(cells_of(sample.design()))
 }
 
 test "even the slivers along a ray get scales" {
-  expect_scales_fit(cells.find(design(3_000, each("0", "45"), each(0.1, 10.0)).place_florets()))
+  expect_scales_fit(cells_of(design(3_000, each("0", "45"), each(0.1, 10.0))))
 }

@@ -1,7 +1,6 @@
-import ./cells
 import ./cycles
 import ./geometry { Point }
-import ./helpers { Sample, design, distance_to_outline }
+import ./helpers { Sample, black_scales, cells_of, design, distance_to_outline }
 import ./painting
 import ./polygon
 import ./viewer
@@ -19,8 +18,8 @@ fn points_of(path: Str) -> List<Point> {
 
 test "as it's written, each outline stays inside its cell and the rim" (sample: Sample) {
   set_time_limit(120s)
-  all_cells = cells.find(sample.design().place_florets())
-  for scale in scales.fit(all_cells, List.filled(all_cells.size, colors.rgb(0, 0, 0))) {
+  all_cells = cells_of(sample.design())
+  for scale in black_scales(all_cells) {
     points = points_of(outline(scale, plain))
     expect points.size == 2 * scale.core.sides.size
     for point in points {
@@ -34,8 +33,7 @@ test "as it's written, each outline stays inside its cell and the rim" (sample: 
 // center a long way.
 test "all along its arcs, an outline keeps the same distance from its core" (sample: Sample) {
   set_time_limit(120s)
-  all_cells = cells.find(sample.design().place_florets())
-  for scale in scales.fit(all_cells, List.filled(all_cells.size, colors.rgb(0, 0, 0))) {
+  for scale in black_scales(cells_of(sample.design())) {
     for point in viewer.trace_path(outline(scale, plain)) {
       distance = distance_to_outline(scale.core, point.times(1.0 / head_radius))
       expect distance.is_near(scale.rounding, 0.8 * scale.margin)

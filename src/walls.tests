@@ -1,13 +1,12 @@
-import ./cells
-import ./helpers { Job, design, widest_circle }
+import ./helpers { Job, all_black, cells_of, design, widest_circle }
 
 fn fit_plain(all_cells: [Polygon], cut: Cut, diameter: Diameter) -> List<Scale> {
-  fit(all_cells, List.filled(all_cells.size, colors.rgb(0, 0, 0)), cut, diameter)
+  fit(all_cells, all_black(all_cells.size), cut, diameter)
 }
 
 test "a slow model finds the same cramped florets, and the same diameter that would do" (job: Job) {
   set_time_limit(120s)
-  all_cells = cells.find(job.sample.design().place_florets())
+  all_cells = cells_of(job.sample.design())
   cut = Cut { wall: job.wall(), cutter: job.cutter() }
   widths = all_cells.map(cell => widest_circle(cell) * job.diameter() * 50.0 / 109.0)
   cramped = widths.count(width => width < cut.wall + cut.cutter + 1e-9)
@@ -26,14 +25,14 @@ test "a slow model finds the same cramped florets, and the same diameter that wo
 test "a circle that fits exactly has no room, and a slightly smaller one has" {
   (diameter, wall, cutter) =
     each((1.09, 0.5, 0.5), (10.9, 5.0, 5.0), (3.27, 0.3, 2.7), (21.8, 10.0, 10.0), (7.63, 6.9, 0.1))
-  all_cells = cells.find(design(1, "golden", 1.0).place_florets())
+  all_cells = cells_of(design(1, "golden", 1.0))
   expect fit_plain(all_cells, Cut { wall, cutter }, diameter) fails NoRoom { cramped: 1, .. }
   expect fit_plain(all_cells, Cut { wall: wall - 1e-8, cutter }, diameter) succeeds
 }
 
 // The first head's cells shrink toward the rim, and the second's grow.
 test "the diameter that's suggested is accepted, and a millimeter less isn't" {
-  all_cells = cells.find(design(3_000, "golden", each(0.1, 10.0)).place_florets())
+  all_cells = cells_of(design(3_000, "golden", each(0.1, 10.0)))
   cut = Cut { wall: 0.3, cutter: 0.5 }
   whole = cut.smallest_diameter(all_cells) else panic("some diameter will do")
   expect fit_plain(all_cells, cut, F64(whole)) succeeds

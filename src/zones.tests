@@ -1,7 +1,6 @@
 import math { pi }
-import ./cells
 import ./families { Family }
-import ./helpers { Sample, design }
+import ./helpers { Sample, design, rings_of }
 
 // Returns rings of ten florets, in which 8 always leads, with these shares for 5 and for 13.
 fn rings_with(shares: [(F64, F64)]) -> List<Ring> {
@@ -79,8 +78,7 @@ test "a family can fade with no successor" {
 // The families a, b and a + b are equally strong where the florets pack as regular hexagons. The
 // circumference there is sqrt(a² + ab + b²) steps, which gives the number of florets inside it.
 test "a sunflower's counts give way where its florets pack as regular hexagons" {
-  head = design(5_000, "golden", 1.0)
-  all_rings = rings.find(head, cells.find(head.place_florets()))
+  all_rings = rings_of(design(5_000, "golden", 1.0))
   zones = find(all_rings)
   for (a, b) in [(13, 21), (21, 34), (34, 55), (55, 89), (89, 144)] {
     at = zones.find_where(zone => zone.dominant == [a, b]) else panic("{a} and {b} have no zone")
@@ -93,7 +91,7 @@ test "a sunflower's counts give way where its florets pack as regular hexagons" 
 }
 
 test "zones cover the head, and a transition straddles each boundary" (sample: Sample) {
-  all_rings = rings.find(sample.design(), cells.find(sample.design().place_florets()))
+  all_rings = rings_of(sample.design())
   zones = find(all_rings)
   expect zones[0].first == 0 and zones[zones.size - 1].end == sample.florets
   for at in 1..zones.size {
