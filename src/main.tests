@@ -1,4 +1,5 @@
-// These tests run the real main on a simulated machine.
+// The tests in command/ try the whole command, a subject to a file. These are the helpers that they
+// share. `with_tool` runs the real main on a simulated machine.
 import math { tau }
 import sim
 import server/scenarios { CommandResult, read_file, run_command }
@@ -6,9 +7,9 @@ import ./geometry { Point }
 import ./helpers { Job, Sample, cells_of, design, palette_of, rings_of }
 import ./viewer
 
-fn with_tool(scene: fn()) { scenarios.run(main, autostart: false, scene) }
+pub fn with_tool(scene: fn()) { scenarios.run(main, autostart: false, scene) }
 
-fn refusal(message: Str) -> CommandResult {
+pub fn refusal(message: Str) -> CommandResult {
   CommandResult { exit_code: 2, stderr: "medallion: {message}\n" }
 }
 
@@ -30,6 +31,8 @@ fn options_for(head: Design) -> Options {
     out: none,
   }
 }
+
+pub fn bad_option(message: Str) -> CommandResult { refusal("{message} (see --help)") }
 
 test "every floret is in the picture exactly once" with scenarios {
   count = each(1, 2, 3, 60)
@@ -84,94 +87,6 @@ test "it saves what it would print" with scenarios {
     expect run_command("-n 30 -o head.svg") == CommandResult {}
     expect read_file("head.svg") == run_command("-n 30").stdout
     expect run_command("-n 30 -o missing/head.svg").exit_code == 1
-  })
-}
-
-test "a design that's out of range is refused" with scenarios {
-  with_tool(() => {
-    expect run_command("-n 0") == refusal("--florets: must be from 1 to 1000000 (see --help)")
-    expect run_command("-g 0") == refusal("--growth: must be from 0.1 to 10 (see --help)")
-    expect run_command("-g nan").exit_code == 2
-    expect run_command("-a 3/8").exit_code == 2
-  })
-}
-
-test "any whole number of florets but 1 to a million is refused, and nothing is written"
-    with scenarios {
-  count = each("0", "-1", "1000001", "99999999999", "9223372036854775808", "-99999999999999999999")
-  rest = each("", "--report", "-o a.svg")
-  with_tool(() => {
-    expect run_command("-n {count} {rest}")
-      == refusal("--florets: must be from 1 to 1000000 (see --help)")
-    expect read_file("a.svg") is none
-  })
-}
-
-test "the help gives the range of florets, and a count has to be a whole number" with scenarios {
-  with_tool(() => {
-    expect run_command("--help").stdout.contains("florets to grow, from 1 to 1000000 ")
-    expect run_command("-n 1.5") == refusal("--florets has to be an integer (see --help)")
-  })
-}
-
-test "the report gives each ring's families, and the zones" with scenarios {
-  with_tool(() => {
-    expect run_command("-n 12 -a 90 --report").stdout == """
-      12 florets, angle 90, growth 1.8
-
-      Ring  Florets  Radius   Dominant  Shares of border
-      1     0-2      0-39%    1 and 2   1 (84%), 2 (16%)
-      2     3-11     39-100%  1 and 4   4 (73%), 1 (18%), 3 (9%)
-
-      Zone                 Florets  Radius
-      1 and 2              0-2      0-39%
-        2 giving way to 4  0-11     0-100%
-      1 and 4              3-11     39-100%
-
-      Arms  Going outward  Cycle lengths that fit
-      1     clockwise      1
-      2     straight       1, 2
-      4     straight       1, 2, 4
-
-      """
-  })
-}
-
-test "the report says that a sunflower's families wind in turn one way and the other"
-    with scenarios {
-  with_tool(() => {
-    expect run_command("-n 300 --report").stdout.ends_with("""
-      21    clockwise         1, 3, 7, 21
-      34    counterclockwise  1, 2, 17, 34
-
-      """)
-  })
-}
-
-test "the report names a family that fades or rises alone, and a head that has none"
-    with scenarios {
-  (arguments, line) = each(
-    ("-n 40 -a 180", "  1 fading  0-10     0-41%"),
-    ("-n 40 -a 180", "1     straight       1"),
-    ("-n 100 -a 10", "  36 rising  26-64    40-72%"),
-    ("-n 1", "none  0-0      0-100%"),
-  )
-  with_tool(() => {
-    expect run_command("{arguments} --report").stdout.lines().has(line)
-  })
-}
-
-test "the report doesn't take the rim for a change of count" with scenarios {
-  with_tool(() => {
-    lines = run_command("-n 410 --report").stdout.lines().map(line => copy line)
-    expect lines.any(line => line.starts_with("  21 giving way to 55"))
-    expect not lines.any(line => line.starts_with("  55 giving way to 21"))
-  })
-}
-
-test "the report ignores the options for colors" with scenarios {
-  with_tool(() => {
-    expect run_command("-n 30 --report --arms 999:red,lime") == run_command("-n 30 --report")
   })
 }
 
@@ -384,61 +299,6 @@ test "the mount has the given metal and size, and each enamel that's used is def
     for option in ["--diameter 0", "--diameter inf", "--metal transparent", "--ground tael"] {
       expect run_command(option).exit_code == 2
     }
-  })
-}
-
-fn bad_option(message: Str) -> CommandResult { refusal("{message} (see --help)") }
-
-test "a wall or a cutter that's out of range is refused, even with a report" with scenarios {
-  option = each("--wall", "--cutter")
-  width = each("0.049", "10.01", "0", "-1")
-  rest = each("--diameter 45 -o a.svg", "--report")
-  with_tool(() => {
-    expect run_command("{option} {width} {rest}") == bad_option("{option}: must be from 0.05 to 10")
-    expect run_command("{option} nan {rest}").exit_code == 2
-    expect read_file("a.svg") is none
-  })
-}
-
-const only_one = "only one of --report, --template and --enamels may be given"
-
-test "an option that's missing or clashes is named, and nothing is written" with scenarios {
-  (arguments, message) = each(
-    ("--wall 0.3", "--wall needs a --diameter from 1 to 1000"),
-    ("--wall 0.3 --cutter 1 --diameter 0.99", "--wall needs a --diameter from 1 to 1000"),
-    ("--wall 0.3 --diameter 1000.01", "--wall needs a --diameter from 1 to 1000"),
-    ("--cutter 0.5 --diameter 45", "--cutter needs --wall"),
-    ("--enamels", "--enamels needs a --diameter from 1 to 1000"),
-    ("--enamels --diameter 1001", "--enamels needs a --diameter from 1 to 1000"),
-    ("--template", "--template needs a --diameter from 1 to 1000"),
-    ("--template --diameter 0.5", "--template needs a --diameter from 1 to 1000"),
-    ("--diameter 45 --enamels --report", only_one),
-    ("--diameter 45 --template --report", only_one),
-    ("--diameter 45 --template --enamels", only_one),
-    ("--cutter 0.5", "--cutter needs --wall, and a --diameter from 1 to 1000"),
-  )
-  with_tool(() => {
-    expect run_command("{arguments} --arms 999 -o a.svg") == bad_option(message)
-    expect read_file("a.svg") is none
-  })
-}
-
-test "the ends of each range are accepted, and a plain picture may be any size" with scenarios {
-  arguments = each(
-    "--diameter 1 --wall 0.05 --cutter 0.05",
-    "--diameter 1000 --wall 10 --cutter 10",
-    "--diameter 0.5",
-    "--diameter 5000",
-  )
-  with_tool(() => {
-    expect run_command("-n 5 {arguments} -o a.svg") == CommandResult {}
-  })
-}
-
-test "the report ignores a wall and a cutter that are in range" with scenarios {
-  arguments = each("--wall 0.3", "--cutter 1", "--wall 10 --diameter 1", "--wall 1 --diameter 5000")
-  with_tool(() => {
-    expect run_command("-n 30 --report {arguments}") == run_command("-n 30 --report")
   })
 }
 
@@ -701,15 +561,6 @@ test "numbers of three digits fit their scales too" with scenarios {
   })
 }
 
-test "the help has the options for the real piece" with scenarios {
-  with_tool(() => {
-    help = run_command("--help").stdout
-    for words in ["--wall MM ", "--cutter MM ", "--template ", "--enamels ", "need 1 to 1000"] {
-      expect help.contains(words)
-    }
-  })
-}
-
 // Returns the colors in a list of enamels, as six hex digits, in order of those digits.
 fn listed_colors(list: Str) -> List<Text> {
   list.words().filter_map(word => word.strip_prefix("#").map(digits => copy digits)).sorted()
@@ -811,15 +662,6 @@ test "the ground is the one given, or else the palette's last only with --palett
   })
 }
 
-test "the help has --palette-only, and both defaults for the ground" with scenarios {
-  with_tool(() => {
-    help = run_command("--help").stdout
-    for words in ["--palette-only ", "the last as the default ground", "(#141c33 by default)"] {
-      expect help.contains(words)
-    }
-  })
-}
-
 test "with --palette-only, colors are compared by value, and gaps and any metal are allowed"
     with scenarios {
   arguments = "-n 300 -a lucas -g 1.2 --arms 18:#ff0000,-,- -p red,white,black --ground #ffffff --metal silver --diameter 50 --wall 0.4 --enamels --palette-only"
@@ -864,13 +706,6 @@ test "with --palette-only, bad options come first, and the other refusals and wa
       == refusal("{no_room} 138 of 800 florets (a diameter of 43 mm would do)")
     expect run_command("--palette-only --arms 89 --arms 55 -o a.svg")
       == CommandResult { stderr: warning_line(89, hint) }
-  })
-}
-
-test "the report ignores --palette-only" with scenarios {
-  with_tool(() => {
-    expect run_command("-n 5 --report --ground red --palette-only {each("", "--arms 2:lime")}")
-      == run_command("-n 5 --report")
   })
 }
 
@@ -982,52 +817,6 @@ test "with --palette-only, close shades are laid out as any others are" with sce
       """
     expect run_command("{arguments} -p ivory,beige,linen").stdout.replace("#faf0e6", "#000080")
       == run_command("{arguments} -p ivory,beige,navy").stdout
-  })
-}
-
-test "where florets shrink toward the rim, the report has the outer spirals" with scenarios {
-  with_tool(() => {
-    expect run_command("-n 100 --growth 0.2 --report").stdout.contains("giving way to 34")
-    expect run_command("-n 200 --growth 0.1 --report").stdout == """
-      200 florets, angle golden, growth 0.1
-
-      Ring  Florets  Radius   Dominant   Shares of border
-      1     0-2      0-26%    1 and 2    1 (52%), 2 (48%)
-      2     3-11     26-49%   3 and 5    5 (44%), 3 (29%), 8 (21%)
-      3     12-27    49-69%   8 and 13   8 (50%), 13 (38%), 5 (12%)
-      4     28-51    69-84%   13 and 21  13 (48%), 21 (43%), 8 (9%)
-      5     52-87    84-94%   21 and 34  21 (48%), 34 (42%), 13 (11%)
-      6     88-144   94-99%   34 and 55  34 (47%), 55 (43%), 21 (10%)
-      7     145-199  99-100%  55 and 89  89 (48%), 55 (46%), 34 (6%)
-
-      Zone                              Florets  Radius
-      1 and 2                           0-2      0-26%
-        1 and 2 giving way to 3 and 5   0-11     0-49%
-      3 and 5                           3-11     26-49%
-        3 and 5 giving way to 8 and 13  3-27     26-69%
-      8 and 13                          12-27    49-69%
-        8 giving way to 21              12-51    49-84%
-      13 and 21                         28-51    69-84%
-        13 giving way to 34             28-87    69-94%
-      21 and 34                         52-87    84-94%
-        21 giving way to 55             52-144   84-99%
-      34 and 55                         88-144   94-99%
-        34 giving way to 89             88-199   94-100%
-      55 and 89                         145-199  99-100%
-
-      Arms  Going outward     Cycle lengths that fit
-      1     clockwise         1
-      2     counterclockwise  1, 2
-      3     clockwise         1, 3
-      5     counterclockwise  1, 5
-      8     clockwise         1, 2, 4, 8
-      13    counterclockwise  1, 13
-      21    clockwise         1, 3, 7, 21
-      34    counterclockwise  1, 2, 17, 34
-      55    clockwise         1, 5, 11, 55
-      89    counterclockwise  1, 89
-
-      """
   })
 }
 
