@@ -19,12 +19,12 @@ import ./svg
 import ./template
 import ./walls { Cut, Width }
 
-type Opaque = colors.Color where it.alpha() == 255, "must be opaque"
+pub type Opaque = colors.Color where it.alpha() == 255, "must be opaque"
 
 const default_ground = colors.rgb(0x14, 0x1c, 0x33)
 
 // Grows a sunflower head, and draws it as an SVG medallion.
-data Options {
+pub data Options {
   florets: FloretCount = 800,   // how many florets to grow, from 1 to 1000000
   angle: Angle = angle.golden,  // the turn between florets: golden, lucas, 137.3 or 3/8turn
   growth: Growth = 1.8,         // how many times wider florets are at the rim, from 0.1 to 10
@@ -110,9 +110,9 @@ Options is cli.Cli {
 }
 
 // `hidden` has the families in `--arms` that color no scale.
-data Output { text: Text, hidden: List<Coloring> = [] }
+pub data Output { text: Text, hidden: List<Coloring> = [] }
 
-fn make_output(options: Options) -> Output {
+pub fn make_output(options: Options) -> Output {
   // The jeweler's own selections, ground and walls can be refused. What's chosen for her is refused
   // only if two colors would leave a seam in a leading family, and no even family dominates a ring.
   claim if options.report { succeeds }

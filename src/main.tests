@@ -1,6 +1,5 @@
 // The tests in command/ try the whole command, a subject to a file. These are the helpers that they
 // share. `with_tool` runs the real main on a simulated machine.
-import math { tau }
 import sim
 import server/scenarios { CommandResult, read_file, run_command }
 import ./geometry { Point }
@@ -13,7 +12,7 @@ pub fn refusal(message: Str) -> CommandResult {
   CommandResult { exit_code: 2, stderr: "medallion: {message}\n" }
 }
 
-fn options_for(head: Design) -> Options {
+pub fn options_for(head: Design) -> Options {
   Design { florets, angle, growth } = head
   Options {
     florets,
@@ -33,6 +32,23 @@ fn options_for(head: Design) -> Options {
 }
 
 pub fn bad_option(message: Str) -> CommandResult { refusal("{message} (see --help)") }
+
+// Returns the color of each floret in a picture, as six hex digits.
+pub fn floret_colors(picture: Str) -> List<Text> {
+  viewer.read(picture).shapes.map(shape => copy shape.color)
+}
+
+// Returns the direction of a shape's middle, in radians clockwise from the top.
+pub fn direction_of(shape: viewer.Shape) -> F64 {
+  points = viewer.trace_path(shape.path)
+  points.sum(point => point.x).atan2(-points.sum(point => point.y))
+}
+
+pub const hint = " (a - in a cycle lets crossing families both show)"
+
+pub fn warning_line(arms: Int, ending: Str) -> Text {
+  "medallion: warning: the {arms}-arm family colors no scale{ending}\n"
+}
 
 test "every floret is in the picture exactly once" with scenarios {
   count = each(1, 2, 3, 60)
@@ -90,67 +106,12 @@ test "it saves what it would print" with scenarios {
   })
 }
 
-// Returns the color of each floret in a picture, as six hex digits.
-fn floret_colors(picture: Str) -> List<Text> {
-  viewer.read(picture).shapes.map(shape => copy shape.color)
-}
-
-test "the selected arms get the given colors" with scenarios {
-  with_tool(() => {
-    painted = floret_colors(run_command("-n 100 --arms 21:red,lime,blue").stdout)
-
-    // Each floret is 8 of the 21 arms farther round than the last, so it's two colors on.
-    expect painted
-      == List.filled_by<Text>(100, floret => ["ff0000", "0000ff", "00ff00"][floret % 3])
-  })
-}
-
-test "going clockwise round the picture, the colors come in the order given" with scenarios {
-  (turn, arms, cycle) = each(
-    ("golden", 55, "110000,220000,330000,440000,550000"),
-    ("golden", 21, "110000,220000,330000"),
-    ("222.4922", 55, "110000,220000,330000,440000,550000"),
-    ("lucas", 76, "110000,220000,330000,440000"),
-    ("3/8turn", 8, "110000,220000,330000,440000"),
-  )
-  given = cycle.split(',').list()
-  with_tool(() => {
-    shapes = viewer.read(run_command("-a {turn} --arms {arms}:#{given.join(",#")}").stdout).shapes
-
-    // These are one floret from each arm, all at much the same radius. The first is on floret 0's.
-    first = 600 / arms * arms
-    start = direction_of(shapes[first])
-    circle =
-      shapes[first..first + arms].sorted_by(shape => (direction_of(shape) - start).floor_mod(tau))
-    for place, shape in circle { expect shape.color == given[place % given.size] }
-    for floret in arms..shapes.size { expect shapes[floret].color == shapes[floret - arms].color }
-  })
-}
-
-// Returns the direction of a shape's middle, in radians clockwise from the top.
-fn direction_of(shape: viewer.Shape) -> F64 {
-  points = viewer.trace_path(shape.path)
-  points.sum(point => point.x).atan2(-points.sum(point => point.y))
-}
-
 test "with no selection, the leading families are colored, and no scale is left bare"
     with scenarios {
   with_tool(() => {
     picture = run_command("").stdout
     expect picture == run_command("--arms 21 --arms 34 --arms 55").stdout
     expect not floret_colors(picture).has("141c33")
-  })
-}
-
-// The 55 family's florets touch from about floret 100 outward.
-test "a ribbon crosses another selected family in the picture" with scenarios {
-  with_tool(() => {
-    painted = floret_colors(run_command("-g 1 --arms 34:black,white --arms 55:red,-,-,-,-").stdout)
-    for floret, color in painted {
-      if 80 <= floret < 130 { continue }
-      is_ribbon = floret >= 130 and floret % 5 == 0
-      expect color == if is_ribbon { "ff0000" } else { ["000000", "ffffff"][floret % 2] }
-    }
   })
 }
 
@@ -165,126 +126,6 @@ test "a palette of two colors gives three rays three colors" with scenarios {
   with_tool(() => {
     painted = floret_colors(run_command("-n 60 -a 120 --arms 3 -p black,white").stdout)
     expect Set.of(painted).size == 3
-  })
-}
-
-test "a family can be selected just when two neighbors have its index difference" (sample: Sample) {
-  set_time_limit(120s)
-  head = sample.design()
-  var differences = Set<Int>()
-  for floret, cell in cells_of(head) {
-    differences.extend(cell.sides.filter_map(side => side.neighbor.map(other => floret - other)))
-  }
-
-  arms = 1 + Sim.below(head.florets)
-  options = Options { ..options_for(head), arms: [Selection { arms }] }
-  if differences.has(arms) {
-    expect make_output(options) succeeds
-  } else {
-    expect make_output(options) fails :no_such_family(_)
-  }
-}
-
-test "a selection that can't be honored is refused, and nothing is saved" with scenarios {
-  with_tool(() => {
-    expect run_command("-n 100 -o a.svg --arms 34:red,lime,blue")
-      == refusal("a cycle of 3 doesn't divide the 34-arm family (lengths that do: 1, 2, 17, 34)")
-    expect run_command("-n 100 -o a.svg --arms 21:red,-")
-      == refusal("a cycle of 2 doesn't divide the 21-arm family (lengths that do: 1, 3, 7, 21)")
-    expect run_command("-n 100 -o a.svg -a lucas --arms 21")
-      == refusal("this head has no 21-arm family (see --report)")
-    expect run_command("-n 100 -o a.svg --arms 21 --arms 21:red")
-      == refusal("the 21-arm family is selected twice")
-    for arms in ["0", "x", "21:", "21:red,", "21:transparent", "99999999999999999999"] {
-      expect run_command("-n 100 -o a.svg --arms {arms}").exit_code == 2
-    }
-
-    expect read_file("a.svg") is none
-  })
-}
-
-const hint = " (a - in a cycle lets crossing families both show)"
-
-fn warning_line(arms: Int, ending: Str) -> Text {
-  "medallion: warning: the {arms}-arm family colors no scale{ending}\n"
-}
-
-test "each selected family that colors no scale is warned of, in the order given" with scenarios {
-  (arguments, stderr) = each(
-    ("-n 450 --arms 34:red --arms 55:blue", warning_line(55, hint)),
-    ("-n 450 --arms 55:red --arms 34:red", warning_line(55, hint)),
-    ("-n 450 --arms 34:red --arms 55:blue --ground blue", warning_line(55, hint)),
-    ("--arms 89 --arms 55", warning_line(89, hint)),
-    ("--arms 34:-", warning_line(34, "")),
-    (
-      "--arms 89 --arms 21:- --arms 55 --arms 34:-,-",
-      warning_line(89, hint) + warning_line(21, "") + warning_line(34, ""),
-    ),
-  )
-  with_tool(() => {
-    expect run_command("{arguments} -o a.svg") == CommandResult { stderr }
-    picture = read_file("a.svg") else panic("the picture is saved")
-    expect picture.ends_with("</svg>\n") and not picture.contains("warning")
-    expect run_command(arguments) == CommandResult { stdout: picture, stderr }
-  })
-}
-
-test "a hidden family leaves the picture as it is without that family" with scenarios {
-  with_tool(() => {
-    expect run_command("-n 450 --arms 34:red --arms 55:blue").stdout
-      == run_command("-n 450 --arms 34:red").stdout
-  })
-}
-
-test "there's no warning when each selected family shows, or for a report" with scenarios {
-  arguments = each(
-    "-n 450 --arms 34:red,- --arms 55:blue",
-    "-n 450 --arms 34:navy --ground navy",
-    "-n 3 --arms 2:- --report",
-  )
-  with_tool(() => {
-    expect run_command("{arguments} -o a.svg") == CommandResult {}
-  })
-}
-
-test "a run that's refused, or can't be saved, gives only its error" with scenarios {
-  with_tool(() => {
-    expect run_command("-n 100 --arms 34:- --arms 999")
-      == refusal("this head has no 999-arm family (see --report)")
-    unsaved = run_command("-n 100 --arms 34:- -o missing/a.svg")
-    expect unsaved.exit_code == 1 and unsaved.stderr.lines().size == 1
-    expect unsaved == run_command("-n 100 -o missing/a.svg")
-  })
-}
-
-// Each family gets a color of its own, so the picture says which of them show.
-test "a selected family is either in the picture or warned of, and never both" (sample: Sample)
-    with scenarios {
-  set_time_limit(120s)
-  head = sample.design()
-  var unused =
-    Set.of(rings_of(head).flat_map(ring => ring.families.map(family => family.arms))).keys()
-  var arguments = "-n {head.florets} -a {head.angle} -g {head.growth}"
-  var selected = List<(Int, Text, Bool)>()
-  for at in 0..min(unused.size, 1 + Sim.below(4)) {
-    arms = unused.remove(Sim.below(unused.size))
-    color = "00000{at}"
-    is_one_ribbon = arms > 1 and Sim.below(2) == 0
-    arguments.add(" --arms {arms}:#{color}{",-".repeat(if is_one_ribbon { arms - 1 } else { 0 })}")
-    selected.push((arms, color, is_one_ribbon))
-  }
-
-  with_tool(() => {
-    run = run_command(arguments)
-    painted = floret_colors(run.stdout)
-    var expected = ""
-    for (arms, color, has_gap) in selected {
-      if not painted.has(color) {
-        expected.add(warning_line(arms, if has_gap { "" } else { hint }))
-      }
-    }
-
-    expect run.exit_code == 0 and run.stderr == expected
   })
 }
 
@@ -835,39 +676,6 @@ test "with --palette-only, ribbons in the palette's last color lie on another" w
       1       #008080  121     485.0
       2       #ffd700  79      376.5
       Total            200     861.6
-
-      """
-  })
-}
-
-test "the colors go clockwise where the florets go counterclockwise along one curve"
-    with scenarios {
-  (head, arms, cycle) = each(
-    ("-n 100 --angle -10", 3, "ff0000,00ff00,0000ff"),
-    ("-n 200 --angle -45", 4, "ff0000,00ff00,0000ff,ffffff"),
-  )
-  given = cycle.split(',').list()
-  with_tool(() => {
-    shapes = viewer.read(run_command("{head} --arms {arms}:#{given.join(",#")}").stdout).shapes
-
-    // These follow each other along the curve, and the first is on floret 0's arm.
-    start = direction_of(shapes[60])
-    run = shapes[60..60 + arms].sorted_by(shape => (direction_of(shape) - start).floor_mod(tau))
-    for place, shape in run { expect shape.color == given[place] }
-  })
-}
-
-test "the opposite angle, with the cycle reversed, has the same colors" with scenarios {
-  arguments = "-n 101 --angle -10 --arms 3:red,lime,blue"
-  with_tool(() => {
-    expect floret_colors(run_command(arguments).stdout)
-      == floret_colors(run_command("-n 101 --angle 10 --arms 3:red,blue,lime").stdout)
-    expect run_command("{arguments} --diameter 40 --enamels").stdout == """
-      Enamel  Color    Scales  Area (mm2)
-      1       #0000ff  34      277.0
-      2       #ff0000  34      286.4
-      3       #00ff00  33      266.6
-      Total            101     830.0
 
       """
   })
