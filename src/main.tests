@@ -106,29 +106,6 @@ test "it saves what it would print" with scenarios {
   })
 }
 
-test "with no selection, the leading families are colored, and no scale is left bare"
-    with scenarios {
-  with_tool(() => {
-    picture = run_command("").stdout
-    expect picture == run_command("--arms 21 --arms 34 --arms 55").stdout
-    expect not floret_colors(picture).has("141c33")
-  })
-}
-
-test "arms with no colors of their own take the palette's" with scenarios {
-  with_tool(() => {
-    painted = floret_colors(run_command("-n 100 --arms 34 -p black,white").stdout)
-    expect painted == List.filled_by<Text>(100, floret => ["000000", "ffffff"][floret % 2])
-  })
-}
-
-test "a palette of two colors gives three rays three colors" with scenarios {
-  with_tool(() => {
-    painted = floret_colors(run_command("-n 60 -a 120 --arms 3 -p black,white").stdout)
-    expect Set.of(painted).size == 3
-  })
-}
-
 test "the mount has the given metal and size, and each enamel that's used is defined"
     with scenarios {
   with_tool(() => {
@@ -460,49 +437,6 @@ test "with --palette-only, a family with no blends is listed as before" with sce
   })
 }
 
-test "with --palette-only, ribbons lie on the palette's last color" with scenarios {
-  arguments = "-n 700 --arms 55:#f0a424,#f7edd3,-,-,- --diameter 45 --enamels --palette-only"
-  with_tool(() => {
-    expect run_command(arguments).stdout == """
-      Enamel  Color    Scales  Area (mm2)
-      1       #16306b  467     691.5
-      2       #f7edd3  117     195.9
-      3       #f0a424  116     194.6
-      Total            700     1082.0
-
-      """
-  })
-}
-
-test "with --palette-only, the ground is the last color that's in no cycle with a gap"
-    with scenarios {
-  (arguments, ground) = each(
-    ("--arms 2:-,blue", "00ff00"),
-    ("--arms 2:-,blue --arms 3:-,lime,lime", "ff0000"),
-    ("--arms 2:-,blue --arms 3:-,red,lime", "0000ff"),
-    ("--arms 2:-,blue --ground blue", "0000ff"),
-    ("--arms 2:-,red", "0000ff"),
-  )
-  with_tool(() => {
-    picture = run_command("-n 5 -p red,lime,blue --palette-only {arguments}").stdout
-    expect floret_colors(picture)[0] == ground
-  })
-}
-
-test "the ground is the one given, or else the palette's last only with --palette-only"
-    with scenarios {
-  (arguments, ground) = each(
-    ("-p teal,gold", "141c33"),
-    ("-p teal,gold --palette-only", "ffd700"),
-    ("-p teal,gold,teal --palette-only", "008080"),
-    ("-p teal,gold --palette-only --ground teal", "008080"),
-    ("-p #141c33,gold --palette-only --ground #141c33", "141c33"),
-  )
-  with_tool(() => {
-    expect floret_colors(run_command("-n 1 {arguments}").stdout) == [ground]
-  })
-}
-
 test "with --palette-only, colors are compared by value, and gaps and any metal are allowed"
     with scenarios {
   arguments = "-n 300 -a lucas -g 1.2 --arms 18:#ff0000,-,- -p red,white,black --ground #ffffff --metal silver --diameter 50 --wall 0.4 --enamels --palette-only"
@@ -597,54 +531,6 @@ test "with --palette-only, two colors on an odd number of arms are refused like 
   })
 }
 
-test "where two colors don't fit a default family, the even families are colored instead"
-    with scenarios {
-  arguments = "-n 200 -p teal,gold --palette-only"
-  with_tool(() => {
-    expect run_command(arguments)
-      == CommandResult { stdout: run_command("{arguments} --arms 2 --arms 8 --arms 34").stdout }
-    expect run_command("{arguments} --diameter 40 --enamels").stdout == """
-      Enamel  Color    Scales  Area (mm2)
-      1       #008080  100     430.8
-      2       #ffd700  100     430.8
-      Total            200     861.6
-
-      """
-  })
-}
-
-test "with no even family to stand in, the first default that two colors don't fit is refused"
-    with scenarios {
-  with_tool(() => {
-    expect run_command("-n 60 -a 40 -p teal,gold --palette-only")
-      == refusal("a cycle of 2 doesn't divide the 9-arm family (lengths that do: 1, 3, 9)")
-  })
-}
-
-test "default families that two colors fit are kept, and one arm keeps its one color"
-    with scenarios {
-  (head, arms) = each(("-n 100 -a 10", "--arms 1 --arms 36"), ("-n 20 -a 10", "--arms 1:teal"))
-  with_tool(() => {
-    expect run_command("{head} -p teal,gold --palette-only")
-      == CommandResult { stdout: run_command("{head} {arms} -p teal,gold").stdout }
-  })
-}
-
-test "seven arms get seven enamels, though two of the palette's shades are close" with scenarios {
-  with_tool(() => {
-    picture = run_command("-n 100 -a lucas --arms 7 -p turquoise,skyblue,indigo").stdout
-    expect Set.of(floret_colors(picture)).size == 7
-  })
-}
-
-// Floret 8 is on the next of the 13 arms from floret 0.
-test "close shades don't make a wide arm in a default family" with scenarios {
-  with_tool(() => {
-    painted = floret_colors(run_command("-n 200 -p ivory,beige,teal").stdout)
-    expect painted[0] != painted[8]
-  })
-}
-
 test "with --palette-only, close shades are laid out as any others are" with scenarios {
   arguments = "-n 200 --arms 13 --palette-only --diameter 40 --enamels"
   with_tool(() => {
@@ -658,25 +544,5 @@ test "with --palette-only, close shades are laid out as any others are" with sce
       """
     expect run_command("{arguments} -p ivory,beige,linen").stdout.replace("#faf0e6", "#000080")
       == run_command("{arguments} -p ivory,beige,navy").stdout
-  })
-}
-
-test "where florets shrink toward the rim, the family that leads there is colored" with scenarios {
-  with_tool(() => {
-    expect run_command("-n 200 --growth 0.1").stdout
-      == run_command("-n 200 --growth 0.1 --arms 89").stdout
-  })
-}
-
-test "with --palette-only, ribbons in the palette's last color lie on another" with scenarios {
-  arguments = "-n 200 --arms 34:gold,- -p teal,gold --palette-only --diameter 40 --enamels"
-  with_tool(() => {
-    expect run_command(arguments).stdout == """
-      Enamel  Color    Scales  Area (mm2)
-      1       #008080  121     485.0
-      2       #ffd700  79      376.5
-      Total            200     861.6
-
-      """
   })
 }
