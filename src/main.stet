@@ -59,7 +59,7 @@ fn is_real_size(diameter: svg.Millimeters?) -> Bool {
   diameter is some(size) and Diameter.of(size) is not none
 }
 
-fn Options.real_size(self) -> Diameter {
+pub fn Options.real_size(self) -> Diameter {
   require is_real_size(@diameter)
 
   @diameter else panic("it has a diameter")
