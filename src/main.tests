@@ -6,10 +6,6 @@ import ./viewer
 
 pub fn with_tool(scene: fn()) { scenarios.run(main, autostart: false, scene) }
 
-pub fn refusal(message: Str) -> CommandResult {
-  CommandResult { exit_code: 2, stderr: "medallion: {message}\n" }
-}
-
 pub fn options_for(head: Design) -> Options {
   Design { florets, angle, growth } = head
   Options {
@@ -29,32 +25,6 @@ pub fn options_for(head: Design) -> Options {
   }
 }
 
-pub fn bad_option(message: Str) -> CommandResult { refusal("{message} (see --help)") }
-
-// Returns the color of each floret in a picture, as six hex digits.
-pub fn floret_colors(picture: Str) -> List<Text> {
-  viewer.read(picture).shapes.map(shape => copy shape.color)
-}
-
-// Returns the direction of a shape's middle, in radians clockwise from the top.
-pub fn direction_of(shape: viewer.Shape) -> F64 {
-  points = viewer.trace_path(shape.path)
-  points.sum(point => point.x).atan2(-points.sum(point => point.y))
-}
-
-pub const hint = " (a - in a cycle lets crossing families both show)"
-
-pub fn warning_line(arms: Int, ending: Str) -> Text {
-  "medallion: warning: the {arms}-arm family colors no scale{ending}\n"
-}
-
-// Returns the colors in a list of enamels, as six hex digits, in order of those digits.
-pub fn listed_colors(list: Str) -> List<Text> {
-  list.words().filter_map(word => word.strip_prefix("#").map(digits => copy digits)).sorted()
-}
-
-pub const no_room = "no room for this wall and cutter in"
-
 // Returns a job's options. If it has no room, they have the diameter that the refusal suggests,
 // where the tightest floret only just fits, or else no wall.
 pub fn options_with_room(job: Job) -> Options {
@@ -66,6 +36,36 @@ pub fn options_with_room(job: Job) -> Options {
   }
 
   walled
+}
+
+pub fn refusal(message: Str) -> CommandResult {
+  CommandResult { exit_code: 2, stderr: "medallion: {message}\n" }
+}
+
+pub fn bad_option(message: Str) -> CommandResult { refusal("{message} (see --help)") }
+
+pub const no_room = "no room for this wall and cutter in"
+
+pub const hint = " (a - in a cycle lets crossing families both show)"
+
+pub fn warning_line(arms: Int, ending: Str) -> Text {
+  "medallion: warning: the {arms}-arm family colors no scale{ending}\n"
+}
+
+// Returns the color of each floret in a picture, as six hex digits.
+pub fn floret_colors(picture: Str) -> List<Text> {
+  viewer.read(picture).shapes.map(shape => copy shape.color)
+}
+
+// Returns the colors in a list of enamels, as six hex digits, in order of those digits.
+pub fn listed_colors(list: Str) -> List<Text> {
+  list.words().filter_map(word => word.strip_prefix("#").map(digits => copy digits)).sorted()
+}
+
+// Returns the direction of a shape's middle, in radians clockwise from the top.
+pub fn direction_of(shape: viewer.Shape) -> F64 {
+  points = viewer.trace_path(shape.path)
+  points.sum(point => point.x).atan2(-points.sum(point => point.y))
 }
 
 test "it saves what it would print" with scenarios {

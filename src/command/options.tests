@@ -1,11 +1,11 @@
 // Which options are accepted, and what the help says of them.
 import server/scenarios { CommandResult, read_file, run_command }
-import ../main { bad_option, refusal, with_tool }
+import ../main { bad_option, with_tool }
 
 test "a design that's out of range is refused" with scenarios {
   with_tool(() => {
-    expect run_command("-n 0") == refusal("--florets: must be from 1 to 1000000 (see --help)")
-    expect run_command("-g 0") == refusal("--growth: must be from 0.1 to 10 (see --help)")
+    expect run_command("-n 0") == bad_option("--florets: must be from 1 to 1000000")
+    expect run_command("-g 0") == bad_option("--growth: must be from 0.1 to 10")
     expect run_command("-g nan").exit_code == 2
     expect run_command("-a 3/8").exit_code == 2
   })
@@ -16,8 +16,7 @@ test "any whole number of florets but 1 to a million is refused, and nothing is 
   count = each("0", "-1", "1000001", "99999999999", "9223372036854775808", "-99999999999999999999")
   rest = each("", "--report", "-o a.svg")
   with_tool(() => {
-    expect run_command("-n {count} {rest}")
-      == refusal("--florets: must be from 1 to 1000000 (see --help)")
+    expect run_command("-n {count} {rest}") == bad_option("--florets: must be from 1 to 1000000")
     expect read_file("a.svg") is none
   })
 }
@@ -71,7 +70,7 @@ test "an option that's missing or clashes is named, and nothing is written" with
 test "the help gives the range of florets, and a count has to be a whole number" with scenarios {
   with_tool(() => {
     expect run_command("--help").stdout.contains("florets to grow, from 1 to 1000000 ")
-    expect run_command("-n 1.5") == refusal("--florets has to be an integer (see --help)")
+    expect run_command("-n 1.5") == bad_option("--florets has to be an integer")
   })
 }
 
