@@ -58,3 +58,18 @@ test "with --palette-only, the ground is the last color that's in no cycle with 
     expect floret_colors(picture)[0] == ground
   })
 }
+
+test "with --palette-only, the ground is the last color if every color is in a ribbon"
+    with scenarios {
+  arguments =
+    "-n 200 --arms 34:gold,- --arms 21:teal,-,- -p teal,gold --palette-only --diameter 40 --enamels"
+  with_tool(() => {
+    expect run_command(arguments).stdout == """
+      Enamel  Color    Scales  Area (mm2)
+      1       #ffd700  137     583.6
+      2       #008080  63      277.9
+      Total            200     861.6
+
+      """
+  })
+}

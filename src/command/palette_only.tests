@@ -128,6 +128,21 @@ test "with --palette-only, two colors on an odd number of arms are refused like 
   })
 }
 
+test "two colors with one given twice are refused only where they'd get blends" with scenarios {
+  arguments = "-n 200 --arms 21 -p teal,gold,teal --palette-only --diameter 40 --enamels"
+  with_tool(() => {
+    expect run_command(arguments).stdout == """
+      Enamel  Color    Scales  Area (mm2)
+      1       #008080  134     575.6
+      2       #ffd700  66      285.9
+      Total            200     861.6
+
+      """
+    expect run_command("-n 200 --arms 13 -p teal,gold,teal --palette-only")
+      == refusal("a cycle of 2 doesn't divide the 13-arm family (lengths that do: 1, 13)")
+  })
+}
+
 test "with --palette-only, colors are compared by value, and gaps and any metal are allowed"
     with scenarios {
   arguments = "-n 300 -a lucas -g 1.2 --arms 18:#ff0000,-,- -p red,white,black --ground #ffffff --metal silver --diameter 50 --wall 0.4 --enamels --palette-only"

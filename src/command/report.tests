@@ -25,6 +25,38 @@ test "the report gives each ring's families, and the zones" with scenarios {
   })
 }
 
+test "at three eighths of a turn, the spirals give way to eight straight rays" with scenarios {
+  arguments = "-n 40 -a 3/8turn -g 1 --report"
+  with_tool(() => {
+    expect run_command(arguments).stdout == """
+      40 florets, angle 3/8turn, growth 1
+
+      Ring  Florets  Radius   Dominant  Shares of border
+      1     0-2      0-27%    1 and 2   1 (56%), 2 (44%)
+      2     3-11     27-55%   3 and 5   3 (48%), 5 (28%), 8 (21%)
+      3     12-26    55-82%   3 and 8   8 (73%), 3 (16%), 5 (10%)
+      4     27-39    82-100%  8         8 (87%), 3 (8%), 5 (5%)
+
+      Zone                             Florets  Radius
+      1 and 2                          0-2      0-27%
+        1 and 2 giving way to 3 and 5  0-11     0-55%
+      3 and 5                          3-11     27-55%
+        5 giving way to 8              3-26     27-82%
+      3 and 8                          12-26    55-82%
+        3 fading                       12-39    55-100%
+      8                                27-39    82-100%
+
+      Arms  Going outward     Cycle lengths that fit
+      1     clockwise         1
+      2     counterclockwise  1, 2
+      3     clockwise         1, 3
+      5     counterclockwise  1, 5
+      8     straight          1, 2, 4, 8
+
+      """
+  })
+}
+
 test "the report says that a sunflower's families wind in turn one way and the other"
     with scenarios {
   with_tool(() => {
