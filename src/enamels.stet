@@ -1,9 +1,9 @@
 // Sorts the scales by enamel, and lists how much of each the piece takes.
 import colors { Color }
 import unicode
-import ./palette
 import ./piece { Diameter }
 import ./scales { Scale }
+import ./shades
 
 // `florets` has the positions of the scales in this color.
 pub data Enamel { color: Color, florets: List<Size> }
@@ -64,7 +64,7 @@ pub fn describe(all_scales: [Scale], diameter: Diameter) -> Text {
   for at, enamel in find(all_scales) {
     area = enamel.florets.sum(floret => all_scales[floret].area()) * unit_area
     total += area
-    rows.push(["{at + 1}", palette.hex(enamel.color), "{enamel.florets.size}", area.to_fixed(1)])
+    rows.push(["{at + 1}", shades.hex(enamel.color), "{enamel.florets.size}", area.to_fixed(1)])
   }
 
   rows.push(["Total", "", "{all_scales.size}", total.to_fixed(1)])

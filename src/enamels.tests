@@ -7,13 +7,13 @@ fn squares(names: [Str]) -> List<Scale> {
     core: polygon.around_unit_circle(4),
     rounding: 0.0,
     margin: 0.1,
-    color: palette.parse_color(names[floret]) else panic("it's a color"),
+    color: shades.parse(names[floret]) else panic("it's a color"),
   })
 }
 
 test "most scales come first, ties go to the lower hex code, and one color is one enamel" {
   found = find(squares(["white", "red", "blue", "#f00", "#000100", "#0000ff", "#fff", "white"]))
-  expect found.map(enamel => "{palette.hex(enamel.color)} {enamel.florets}")
+  expect found.map(enamel => "{shades.hex(enamel.color)} {enamel.florets}")
     == ["#ffffff [0, 6, 7]", "#0000ff [2, 5]", "#ff0000 [1, 3]", "#000100 [4]"]
 }
 

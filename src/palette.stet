@@ -2,6 +2,7 @@
 import colors { Color }
 import ./cycles { Cycle }
 import ./families { ArmCount }
+import ./shades
 
 // Two arms whose colors are closer than this, in Oklab, read as one.
 const least_distance = 0.04
@@ -12,7 +13,7 @@ pub const enamels: Palette =
   Palette.read("#b8321f,#f0a424,#f7edd3,#0f8b93,#16306b") else panic("these are colors")
 
 pub Palette is Shown {
-  fn text(self) -> Text { @colors.map(color => hex(color)).join(",") }
+  fn text(self) -> Text { @colors.map(color => shades.hex(color)).join(",") }
 }
 
 pub Palette is FromText {
@@ -20,17 +21,10 @@ pub Palette is FromText {
 
   fn read(text: Str) -> Palette? {
     var list = List<Color>()
-    for word in text.split(',') { list.push(try parse_color(word)) }
+    for word in text.split(',') { list.push(try shades.parse(word)) }
     Palette { colors: list }
   }
 }
-
-pub fn parse_color(word: Str) -> Color? {
-  color = try colors.parse(word.trim())
-  if color.alpha() == 255 { color } else { none }
-}
-
-pub fn hex(color: Color) -> Text { "#{Int(color.rgba >> 8).hex(6)}" }
 
 // Returns as many of the colors as divide the number of arms. Where no two or more do, as with 13
 // or 89 arms, each arm gets a blend of its own.
@@ -172,7 +166,7 @@ fn ramps(from: Color, to: Color, arms: ArmCount) -> Cycle {
 
   // An odd number of arms is one off four times this, so the two have no factor in common.
   laps = (arms + 1) / 4
-  List.filled_by(arms, place => mix(from, to, F64(place * laps % arms) / F64(arms - 1)))
+  List.filled_by(arms, place => shades.mix(from, to, F64(place * laps % arms) / F64(arms - 1)))
 }
 
 // Between close shades, the color that replaces a faint blend can be the last arm's own, so there
@@ -195,23 +189,12 @@ fn Palette.blends(self, arms: ArmCount, too_close: F64) -> Cycle {
   for place in 1..arms {
     progress = place * laps % arms * count
     at = progress / arms
-    blend = mix(@colors[at], @colors[(at + 1) % count], F64(progress % arms) / F64(arms))
+    blend = shades.mix(@colors[at], @colors[(at + 1) % count], F64(progress % arms) / F64(arms))
 
     // Where the palette turns back at a color, the blends on each side of it can look alike.
-    last = if distance(last, blend) > too_close { blend } else { @colors[at] }
+    last = if shades.distance(last, blend) > too_close { blend } else { @colors[at] }
     cycle.push(last)
   }
 
   cycle
-}
-
-fn distance(from: Color, to: Color) -> F64 {
-  (a, b) = (from.to_oklab(), to.to_oklab())
-  (a.0 - b.0).hypot(a.1 - b.1).hypot(a.2 - b.2)
-}
-
-// Returns the color that's this part of the way from one to the other, as the eye sees it.
-pub fn mix(from: Color, to: Color, part: F64) -> Color {
-  (a, b) = (from.to_oklab(), to.to_oklab())
-  colors.oklab(a.0 + (b.0 - a.0) * part, a.1 + (b.1 - a.1) * part, a.2 + (b.2 - a.2) * part)
 }

@@ -4,6 +4,7 @@ import ./angle { Angle }
 import ./cycles { Coloring, Cycle }
 import ./families { ArmCount }
 import ./palette { Palette }
+import ./shades
 
 const gap = "-"
 
@@ -13,7 +14,7 @@ pub data Selection { arms: ArmCount, cycle: Cycle? = none }
 pub Selection is Shown {
   fn text(self) -> Text {
     cycle = @cycle else return "{@arms}"
-    "{@arms}:{cycle.map(entry => entry.map(color => palette.hex(color)) else gap).join(",")}"
+    "{@arms}:{cycle.map(entry => entry.map(color => shades.hex(color)) else gap).join(",")}"
   }
 }
 
@@ -27,7 +28,7 @@ pub Selection is FromText {
     words = rest else return Selection { arms }
     var cycle: Cycle = []
     for word in words.split(',') {
-      cycle.push(if word.trim() == gap { none } else { try palette.parse_color(word) })
+      cycle.push(if word.trim() == gap { none } else { try shades.parse(word) })
     }
 
     Selection { arms, cycle }
@@ -147,7 +148,7 @@ pub fn colorings(
   made
 }
 
-pub fn NotInPalette.message(self) -> Text { "{palette.hex(@color)} is not in the palette" }
+pub fn NotInPalette.message(self) -> Text { "{shades.hex(@color)} is not in the palette" }
 
 pub fn Refusal.message(self) -> Text {
   match self {

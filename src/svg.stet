@@ -2,8 +2,8 @@
 import colors { Color }
 import markup
 import ./outlines
-import ./palette
 import ./scales { Scale }
+import ./shades
 
 const head_radius = 1000.0
 const white = colors.rgb(255, 255, 255)
@@ -24,10 +24,10 @@ pub fn picture(all_scales: [Scale], mount: Mount) -> Html {
     "100%"
   }
 
-  metal = palette.hex(mount.metal)
-  shine = palette.hex(palette.mix(mount.metal, white, 0.6))
-  shade = palette.hex(palette.mix(mount.metal, black, 0.25))
-  recess = palette.hex(palette.mix(mount.metal, black, 0.45))
+  metal = shades.hex(mount.metal)
+  shine = shades.hex(shades.mix(mount.metal, white, 0.6))
+  shade = shades.hex(shades.mix(mount.metal, black, 0.25))
+  recess = shades.hex(shades.mix(mount.metal, black, 0.45))
   """
     <svg xmlns="http://www.w3.org/2000/svg" width="{size}" height="{size}" viewBox="-1090 -1090 2180 2180">
     <defs>
@@ -58,11 +58,11 @@ fn enamels(all_scales: [Scale]) -> List<Html> {
   for Scale { color, .. } in all_scales {
     if seen.has(color.rgba) { continue }
     seen.add(color.rgba)
-    light = palette.hex(palette.mix(color, white, 0.3))
-    dark = palette.hex(palette.mix(color, black, 0.2))
+    light = shades.hex(shades.mix(color, white, 0.3))
+    dark = shades.hex(shades.mix(color, black, 0.2))
     gradients.push("""
       <radialGradient id="{enamel_id(color)}" cx="0.42" cy="0.4" r="0.68" fx="0.33" fy="0.3">
-      <stop offset="0" stop-color="{light}"/><stop offset="0.45" stop-color="{palette.hex(color)}"/><stop offset="1" stop-color="{dark}"/>
+      <stop offset="0" stop-color="{light}"/><stop offset="0.45" stop-color="{shades.hex(color)}"/><stop offset="1" stop-color="{dark}"/>
       </radialGradient>
 
       """)
@@ -71,7 +71,7 @@ fn enamels(all_scales: [Scale]) -> List<Html> {
   gradients
 }
 
-pub fn enamel_id(color: Color) -> Text { "enamel-{palette.hex(color).trim_prefix("#")}" }
+pub fn enamel_id(color: Color) -> Text { "enamel-{shades.hex(color).trim_prefix("#")}" }
 
 fn scale_elements(all_scales: [Scale], mount: Mount) -> List<Html> {
   claim result.size == all_scales.size
