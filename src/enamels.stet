@@ -60,7 +60,7 @@ pub fn find(all_scales: [Scale]) -> List<Enamel> {
 
 pub fn describe(all_scales: [Scale], diameter: Diameter) -> Text {
   var rows: List<List<Text>> = [["Enamel", "Color", "Scales", "Area (mm2)"]], total = 0.0
-  unit_area = piece.head_radius(diameter).powi(2)
+  unit_area = piece.head_radius_mm(diameter).powi(2)
   for at, enamel in find(all_scales) {
     area = enamel.florets.sum(floret => all_scales[floret].area()) * unit_area
     total += area

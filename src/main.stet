@@ -30,7 +30,7 @@ pub data Options {
   growth: Growth = 1.8,         // how many times wider florets are at the rim, from 0.1 to 10
   // a family to color, such as 55, 34:teal,ivory or 21:red,-,-
   arms: List<Selection>,
-  palette: Palette = palette.enamels,  // the colors to make cycles from
+  palette: Palette = palette.standard,  // the colors to make cycles from
   // give every scale one of the palette's colors, with the last as the default ground
   // (if a ribbon has that one, the last that no ribbon has)
   palette_only: Bool,

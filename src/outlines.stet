@@ -1,4 +1,5 @@
-// Writes a scale's outline as SVG path data. `head_radius` is in the drawing's own units.
+// Writes a scale's outline as SVG path data. The head's radius is 1 in all the geometry, and `zoom`
+// is how many of the drawing's own units that comes to.
 import ./geometry { Point }
 import ./piece { Diameter }
 import ./scales { Scale }
@@ -8,13 +9,13 @@ import ./scales { Scale }
 const tolerance = 0.0004
 
 // Goes along each side of the core, moved outward, and then round the corner to the next.
-pub fn path(scale: Scale, head_radius: F64, places: Int) -> Text {
-  radius = (scale.rounding * head_radius).to_fixed(places)
+pub fn path(scale: Scale, zoom: F64, places: Int) -> Text {
+  radius = (scale.rounding * zoom).to_fixed(places)
   var text = ""
   for at, side in scale.core.sides {
     next = scale.core.side_after(at)
-    arc_start = next.start.plus(side.normal.times(scale.rounding)).times(head_radius)
-    arc_end = next.start.plus(next.normal.times(scale.rounding)).times(head_radius)
+    arc_start = next.start.plus(side.normal.times(scale.rounding)).times(zoom)
+    arc_end = next.start.plus(next.normal.times(scale.rounding)).times(zoom)
     text.add("{if at == 0 { "M" } else { "L" }}{coordinates(arc_start, places)}")
     text.add("A{radius} {radius} 0 0 1 {coordinates(arc_end, places)}")
   }
@@ -23,23 +24,21 @@ pub fn path(scale: Scale, head_radius: F64, places: Int) -> Text {
 }
 
 // Returns enough places that rounding moves the outline by only a small part of its margin.
-pub fn rough_places(scale: Scale, head_radius: F64) -> Int {
-  places_for(20.0 / (scale.margin * head_radius))
-}
+pub fn rough_places(scale: Scale, zoom: F64) -> Int { places_for(20.0 / (scale.margin * zoom)) }
 
 // Returns enough places to cut from, in a piece of this diameter.
 //
 // SVG finds an arc's center from its ends and radius. That divides their error by the cosine of
 // half the arc's angle, so a sharp corner needs more places. Even in a half circle, the arc strays
 // by only the square root of the error times the radius, which limits how many.
-pub fn exact_places(scale: Scale, head_radius: F64, diameter: Diameter) -> Int {
-  allowed = min(tolerance / piece.head_radius(diameter), scale.margin / 20.0)
+pub fn exact_places(scale: Scale, zoom: F64, diameter: Diameter) -> Int {
+  allowed = min(tolerance / piece.head_radius_mm(diameter), scale.margin / 20.0)
   var cosine = 1.0
   for at, side in scale.core.sides {
     cosine = min(cosine, side.normal.plus(scale.core.side_after(at).normal).length() / 2.0)
   }
 
-  places_for(4.0 / (allowed * max(cosine, allowed / scale.rounding) * head_radius))
+  places_for(4.0 / (allowed * max(cosine, allowed / scale.rounding) * zoom))
 }
 
 // Returns how many decimal places divide a unit into this many steps or more.

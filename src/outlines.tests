@@ -5,7 +5,7 @@ import ./viewer
 
 // Reads the outline back as it's written in millimeters, and in the picture's units.
 fn expect_exact(scale: Scale, diameter: Diameter) {
-  millimeters = piece.head_radius(diameter)
+  millimeters = piece.head_radius_mm(diameter)
   for unit in [millimeters, 1000.0] {
     for point in viewer.trace_path(path(scale, unit, exact_places(scale, unit, diameter))) {
       error = (distance_to_outline(scale.core, point.times(1.0 / unit)) - scale.rounding).abs()

@@ -71,7 +71,7 @@ test "ribbons lie across another family, and end where their florets stop touchi
 
 test "a prime number of arms, with a blend for each, doesn't slow the painting" {
   head = design(100_000, "1/99991turn", 1.0)
-  blends = cycles.fit(palette.enamels.cycle_for(99_991), 99_991, head.angle) else panic("it fits")
+  blends = cycles.fit(palette.standard.cycle_for(99_991), 99_991, head.angle) else panic("it fits")
   painted = paint(head, List.filled(100_000, Polygon { sides: [] }), [blends], ground)
   expect painted[99_999].color == blends.color_of(8)
 }

@@ -9,7 +9,7 @@ const least_distance = 0.04
 
 pub type Palette { colors: List<Color> } where colors.size > 0
 
-pub const enamels: Palette =
+pub const standard: Palette =
   Palette.read("#b8321f,#f0a424,#f7edd3,#0f8b93,#16306b") else panic("these are colors")
 
 pub Palette is Shown {

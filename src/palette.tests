@@ -7,9 +7,9 @@ test "a palette is read from names and hex digits" {
 
 test "a family gets as many of the palette's own colors as fit" {
   (arms, length) = each((1, 1), (8, 4), (21, 3), (34, 2), (55, 5), (144, 4))
-  cycle = enamels.cycle_for(arms).map(entry => entry else panic("it has no gaps"))
+  cycle = standard.cycle_for(arms).map(entry => entry else panic("it has no gaps"))
   expect Set.of(cycle.map(color => color.rgba)).size == length and cycle.size == length
-  expect cycle.all(color => enamels.colors.has(color))
+  expect cycle.all(color => standard.colors.has(color))
 }
 
 fn lightness_of_arms(names: Str, arms: ArmCount) -> List<F64> {
@@ -39,11 +39,11 @@ test "two colors make ramps, which meet themselves like any other two arms" {
 
 test "a cycle from the palette keeps the palette's order, from wherever it starts" {
   arms = each(6, 8, 21, 55, 76, 144)
-  positions = enamels.cycle_for(arms).map(entry => {
-    enamels.colors.find_where(color => entry == color) else panic("it's one of the palette's")
+  positions = standard.cycle_for(arms).map(entry => {
+    standard.colors.find_where(color => entry == color) else panic("it's one of the palette's")
   })
 
-  past_first = positions.map(at => (at - positions[0]).floor_mod(enamels.colors.size))
+  past_first = positions.map(at => (at - positions[0]).floor_mod(standard.colors.size))
   expect positions.size >= 3 and past_first.is_sorted()
 }
 
@@ -95,10 +95,10 @@ fn unblended_positions(given: Palette, arms: ArmCount) -> List<Int> {
 
 test "with no blending, a family that had no blends keeps its colors" {
   (given, arms) = each(
-    (enamels, 1),
-    (enamels, 21),
-    (enamels, 34),
-    (enamels, 55),
+    (standard, 1),
+    (standard, 21),
+    (standard, 34),
+    (standard, 55),
     (palette_of("teal"), 13),
     (palette_of("teal,teal"), 13),
     (palette_of("teal,gold"), 1),
@@ -109,7 +109,7 @@ test "with no blending, a family that had no blends keeps its colors" {
 }
 
 test "with no blending, the palette's colors take turns, and a repeated one counts once" {
-  expect unblended_positions(enamels, 13) == [0, 1, 2, 3, 4, 0, 1, 3, 4, 0, 1, 2, 3]
+  expect unblended_positions(standard, 13) == [0, 1, 2, 3, 4, 0, 1, 3, 4, 0, 1, 2, 3]
   expect unblended_positions(palette_of("black,white"), 5) == [0, 1]
   expect unblended_positions(palette_of("red,white,#f00,black"), 5) == [0, 1, 3, 0, 1]
 }

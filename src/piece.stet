@@ -6,6 +6,6 @@ pub const largest_diameter = 1000
 pub type Diameter = F64 where 1.0 <= it <= 1000.0
 
 // Returns the radius of the head inside the bezel, which is the unit of all the geometry.
-pub fn head_radius(diameter: Diameter) -> F64 { diameter / 2.0 * 100.0 / 109.0 }
+pub fn head_radius_mm(diameter: Diameter) -> F64 { diameter / 2.0 * 100.0 / 109.0 }
 
-expect head_radius(109.0) == 50.0
+expect head_radius_mm(109.0) == 50.0

@@ -5,7 +5,9 @@ import ./outlines
 import ./scales { Scale }
 import ./shades
 
-const head_radius = 1000.0
+// The head's radius is this many of the picture's units.
+const zoom = 1000.0
+
 const white = colors.rgb(255, 255, 255)
 const black = colors.rgb(0, 0, 0)
 
@@ -34,7 +36,7 @@ pub fn picture(all_scales: [Scale], mount: Mount) -> Html {
     <linearGradient id="metal" x1="0" y1="0" x2="1" y2="1">
     <stop offset="0.15" stop-color="{shine}"/><stop offset="0.5" stop-color="{metal}"/><stop offset="0.9" stop-color="{shade}"/>
     </linearGradient>
-    {enamels(all_scales)}</defs>
+    {gradients(all_scales)}</defs>
     <g id="mount">
     <circle r="1090" fill="url(#metal)"/>
     <circle r="1006" fill="{recess}"/>
@@ -53,14 +55,14 @@ pub fn picture(all_scales: [Scale], mount: Mount) -> Html {
 
 // Returns a gradient for each color in use, which makes a scale look domed and lit from the top
 // left.
-fn enamels(all_scales: [Scale]) -> List<Html> {
-  var gradients = List<Html>(), seen = Set<u32>()
+fn gradients(all_scales: [Scale]) -> List<Html> {
+  var elements = List<Html>(), seen = Set<u32>()
   for Scale { color, .. } in all_scales {
     if seen.has(color.rgba) { continue }
     seen.add(color.rgba)
     light = shades.hex(shades.mix(color, white, 0.3))
     dark = shades.hex(shades.mix(color, black, 0.2))
-    gradients.push("""
+    elements.push("""
       <radialGradient id="{enamel_id(color)}" cx="0.42" cy="0.4" r="0.68" fx="0.33" fy="0.3">
       <stop offset="0" stop-color="{light}"/><stop offset="0.45" stop-color="{shades.hex(color)}"/><stop offset="1" stop-color="{dark}"/>
       </radialGradient>
@@ -68,7 +70,7 @@ fn enamels(all_scales: [Scale]) -> List<Html> {
       """)
   }
 
-  gradients
+  elements
 }
 
 pub fn enamel_id(color: Color) -> Text { "enamel-{shades.hex(color).trim_prefix("#")}" }
@@ -86,10 +88,10 @@ fn scale_element(scale: Scale, mount: Mount) -> Html {
 
 fn outline(scale: Scale, mount: Mount) -> Text {
   places = if mount.has_walls and mount.diameter is some(diameter) {
-    outlines.exact_places(scale, head_radius, diameter)
+    outlines.exact_places(scale, zoom, diameter)
   } else {
-    outlines.rough_places(scale, head_radius)
+    outlines.rough_places(scale, zoom)
   }
 
-  outlines.path(scale, head_radius, places)
+  outlines.path(scale, zoom, places)
 }

@@ -12,7 +12,7 @@ fn points_of(path: Str) -> List<Point> {
   commands = ascii_set("MLAZ")
   path.split_in(commands).filter(part => not part.is_empty()).map(part => {
     [x, y] = part.words().filter_map(word => word.to_float()).last_items(2) else panic("no point")
-    Point { x, y }.times(1.0 / head_radius)
+    Point { x, y }.times(1.0 / zoom)
   })
 }
 
@@ -35,7 +35,7 @@ test "all along its arcs, an outline keeps the same distance from its core" (sam
   set_time_limit(120s)
   for scale in black_scales(cells_of(sample.design())) {
     for point in viewer.trace_path(outline(scale, plain)) {
-      distance = distance_to_outline(scale.core, point.times(1.0 / head_radius))
+      distance = distance_to_outline(scale.core, point.times(1.0 / zoom))
       expect distance.is_near(scale.rounding, 0.8 * scale.margin)
     }
   }

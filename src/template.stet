@@ -36,8 +36,8 @@ fn group(enamel: Enamel, all_scales: [Scale], diameter: Diameter, line: Str) -> 
 }
 
 fn scale_element(scale: Scale, diameter: Diameter) -> Html {
-  head_radius = piece.head_radius(diameter)
-  outline = outlines.path(scale, head_radius, outlines.exact_places(scale, head_radius, diameter))
+  zoom = piece.head_radius_mm(diameter)
+  outline = outlines.path(scale, zoom, outlines.exact_places(scale, zoom, diameter))
   "<path id=\"floret-{scale.floret}\" d=\"{outline}\"/>\n"
 }
 
@@ -45,16 +45,16 @@ fn label_elements(all_enamels: [Enamel], all_scales: [Scale], diameter: Diameter
   var elements = List<Html>()
   for at, enamel in all_enamels {
     for floret in enamel.florets {
-      elements.push(label_element("{at + 1}", all_scales[floret], piece.head_radius(diameter)))
+      elements.push(label_element("{at + 1}", all_scales[floret], piece.head_radius_mm(diameter)))
     }
   }
 
   elements
 }
 
-fn label_element(number: Str, scale: Scale, head_radius: F64) -> Html {
+fn label_element(number: Str, scale: Scale, zoom: F64) -> Html {
   label = labels.fit(scale, number.size)
-  (anchor, size) = (label.anchor.times(head_radius), label.font_size * head_radius)
+  (anchor, size) = (label.anchor.times(zoom), label.font_size * zoom)
   places = outlines.places_for(100.0 / size)
   (x, y) = (anchor.x.to_fixed(places), anchor.y.to_fixed(places))
   "<text x=\"{x}\" y=\"{y}\" font-size=\"{size.to_fixed(places)}\">{number}</text>\n"

@@ -43,8 +43,8 @@ pub fn fit(cells: [Polygon], painted: [Color], cut: Cut, diameter: Diameter) -> 
       and refusal.enough == cut.smallest_diameter(cells)
   }
 
-  margin = cut.wall / 2.0 / piece.head_radius(diameter)
-  rounding = cut.cutter / 2.0 / piece.head_radius(diameter)
+  margin = cut.wall / 2.0 / piece.head_radius_mm(diameter)
+  rounding = cut.cutter / 2.0 / piece.head_radius_mm(diameter)
   fitted = List.filled_by(cells.size, floret => {
     core = cut.core_in(cells[floret], diameter)
     Scale { floret, core, rounding, margin, color: painted[floret] }
@@ -91,7 +91,7 @@ fn Cut.first_cramped(self, cells: [Polygon], diameter: Diameter) -> Size? {
 
 // Returns where the cutter's center can go in this cell.
 fn Cut.core_in(self, cell: Polygon, diameter: Diameter) -> Polygon {
-  cell.inset((@wall + @cutter) / 2.0 / piece.head_radius(diameter) + least_clearance)
+  cell.inset((@wall + @cutter) / 2.0 / piece.head_radius_mm(diameter) + least_clearance)
 }
 
 fn is_roomy(core: Polygon) -> Bool { core.area() > 0.0 }
