@@ -57,12 +57,14 @@ pub fn Angle.whole_turns_in(self, steps: Size) -> Size {
 }
 
 // Whether this many steps stop short of that whole number of turns.
-pub fn Angle.falls_short_after(self, steps: Size) -> Bool {
-  i128(steps) * @numerator < i128(@whole_turns_in(steps)) * @denominator
-}
+pub fn Angle.falls_short_after(self, steps: Size) -> Bool { @excess_after(steps) < 0 }
 
 // Returns how far this many steps go past that whole number of turns, from -0.5 to 0.5.
 pub fn Angle.slant_after(self, steps: Size) -> F64 {
-  excess = i128(steps) * @numerator - i128(@whole_turns_in(steps)) * @denominator
-  F64(Int(excess)) / F64(@denominator)
+  F64(Int(@excess_after(steps))) / F64(@denominator)
+}
+
+// Returns the same exactly, in a full turn of `denominator` units.
+fn Angle.excess_after(self, steps: Size) -> i128 {
+  i128(steps) * @numerator - i128(@whole_turns_in(steps)) * @denominator
 }

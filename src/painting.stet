@@ -43,9 +43,7 @@ pub fn even_families(all_rings: [Ring]) -> List<ArmCount> {
 
   claim every at, arms in result { not result[..at].has(arms) }
 
-  var even = all_rings.flat_map(ring => ring.dominant()).filter(arms => arms % 2 == 0).sorted()
-  even.dedup()
-  even
+  rings.dominant_families(all_rings).filter(arms => arms % 2 == 0)
 }
 
 // Whether a family has a color for this floret. A ribbon has none where its florets don't touch.

@@ -58,10 +58,8 @@ fn transition_text(change: Transition) -> Text {
 }
 
 fn family_table(design: Design, all_rings: [Ring]) -> Text {
-  var dominant = all_rings.flat_map(ring => ring.dominant()).sorted()
-  dominant.dedup()
   var rows: List<List<Text>> = [["Arms", "Going outward", "Cycle lengths that fit"]]
-  for arms in dominant {
+  for arms in rings.dominant_families(all_rings) {
     rows.push(["{arms}", hand(design.angle.slant_after(arms)), cycles.lengths_text(arms)])
   }
 

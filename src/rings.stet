@@ -92,3 +92,16 @@ pub fn Ring.dominant(self) -> List<ArmCount> {
   if strongest is [leader, second] and second.share < least_dominant_share { return [leader.arms] }
   strongest.map(family => family.arms)
 }
+
+// Returns the counts of the families that dominate some ring, smallest first.
+pub fn dominant_families(all_rings: [Ring]) -> List<ArmCount> {
+  claim every arms: ArmCount {
+    result.has(arms) == any ring in all_rings { ring.dominant().has(arms) }
+  }
+
+  claim every at, arms in result { not result[..at].has(arms) }
+
+  var dominant = all_rings.flat_map(ring => ring.dominant()).sorted()
+  dominant.dedup()
+  dominant
+}
