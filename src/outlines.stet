@@ -8,6 +8,13 @@ import ./scales { Scale }
 // 0.001 mm too thin at most.
 const tolerance = 0.0004
 
+// An outline is rounded to steps so fine that this many fit in the margin round its scale.
+const steps_per_margin = 20.0
+
+// Rounding moves an arc's ends and its radius, and the center that SVG finds from them, and those
+// errors add up. So an exact outline is rounded to steps this many times finer than it may stray.
+const steps_per_allowance = 4.0
+
 // Goes along each side of the core, moved outward, and then round the corner to the next.
 pub fn path(scale: Scale, zoom: F64, places: Int) -> Text {
   radius = (scale.rounding * zoom).to_fixed(places)
@@ -24,7 +31,9 @@ pub fn path(scale: Scale, zoom: F64, places: Int) -> Text {
 }
 
 // Returns enough places that rounding moves the outline by only a small part of its margin.
-pub fn rough_places(scale: Scale, zoom: F64) -> Int { places_for(20.0 / (scale.margin * zoom)) }
+pub fn rough_places(scale: Scale, zoom: F64) -> Int {
+  places_for(steps_per_margin / (scale.margin * zoom))
+}
 
 // Returns enough places to cut from, in a piece of this diameter.
 //
@@ -32,13 +41,13 @@ pub fn rough_places(scale: Scale, zoom: F64) -> Int { places_for(20.0 / (scale.m
 // half the arc's angle, so a sharp corner needs more places. Even in a half circle, the arc strays
 // by only the square root of the error times the radius, which limits how many.
 pub fn exact_places(scale: Scale, zoom: F64, diameter: Diameter) -> Int {
-  allowed = min(tolerance / piece.head_radius_mm(diameter), scale.margin / 20.0)
+  allowed = min(tolerance / piece.head_radius_mm(diameter), scale.margin / steps_per_margin)
   var cosine = 1.0
   for at, side in scale.core.sides {
     cosine = min(cosine, side.normal.plus(scale.core.side_after(at).normal).length() / 2.0)
   }
 
-  places_for(4.0 / (allowed * max(cosine, allowed / scale.rounding) * zoom))
+  places_for(steps_per_allowance / (allowed * max(cosine, allowed / scale.rounding) * zoom))
 }
 
 // Returns how many decimal places divide a unit into this many steps or more.

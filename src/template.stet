@@ -10,6 +10,9 @@ import ./svg
 // No line is wider than the thinnest wall, and a tiny piece has thinner ones.
 const widest_line = 0.05
 
+// A label's position and size are rounded to a hundredth of its font's size, or finer.
+const steps_per_font_size = 100.0
+
 pub fn draw(all_scales: [Scale], diameter: Diameter) -> Html {
   line = min(widest_line, diameter / 1000.0).round_to(3).without_exponent()
   all_enamels = enamels.find(all_scales)
@@ -55,7 +58,7 @@ fn label_elements(all_enamels: [Enamel], all_scales: [Scale], diameter: Diameter
 fn label_element(number: Str, scale: Scale, zoom: F64) -> Html {
   label = labels.fit(scale, number.size)
   (anchor, size) = (label.anchor.times(zoom), label.font_size * zoom)
-  places = outlines.places_for(100.0 / size)
+  places = outlines.places_for(steps_per_font_size / size)
   (x, y) = (anchor.x.to_fixed(places), anchor.y.to_fixed(places))
   "<text x=\"{x}\" y=\"{y}\" font-size=\"{size.to_fixed(places)}\">{number}</text>\n"
 }
