@@ -13,6 +13,16 @@ pub spec fn differs_all_round(cycle: Cycle) -> Bool {
   every place in 0..cycle.size { cycle[place] != cycle[(place + 1) % cycle.size] }
 }
 
+pub fn has_alike_neighbors(cycle: Cycle) -> Bool {
+  claim result != differs_all_round(cycle)
+
+  for at, color in cycle {
+    if color == cycle[(at + 1) % cycle.size] { return true }
+  }
+
+  false
+}
+
 // The florets of one arm are `arms` apart, and between two of them the head makes `turns` whole
 // turns, give or take the arm's own slant. If it's a little less, the arm winds counterclockwise as
 // it goes outward.

@@ -1,11 +1,9 @@
-// Makes a cycle that fits a family, out of a list of colors.
+// The jeweler's list of colors, and which cycle it gives a family.
 import colors { Color }
 import ./cycles { Cycle }
 import ./families { ArmCount }
+import ./layouts
 import ./shades
-
-// Two arms whose colors are closer than this, in Oklab, read as one.
-const least_distance = 0.04
 
 pub type Palette { colors: List<Color> } where colors.size > 0
 
@@ -26,8 +24,8 @@ pub Palette is FromText {
   }
 }
 
-// Returns as many of the colors as divide the number of arms. Where no two or more do, as with 13
-// or 89 arms, each arm gets a blend of its own.
+// Returns the palette's own colors if some of them fit the family, and otherwise blends, as with 13
+// or 89 arms. The layouts are tried from top to bottom.
 pub fn Palette.cycle_for(self, arms: ArmCount) -> Cycle {
   claim result.size > 0 and arms % result.size == 0
 
@@ -38,21 +36,20 @@ pub fn Palette.cycle_for(self, arms: ArmCount) -> Cycle {
   claim if arms > 1 and @keeps_arms_apart(false) { cycles.differs_all_round(result) }
   claim if @colors.size == 2 and arms % 2 == 0 { result == [@colors[0], @colors[1]] }
 
-  count = @colors.size
-  if arms == 1 or count == 1 { return [@colors[0]] }
-  for length in reverse 2..=count {
-    if arms % length == 0 {
-      // Each family starts at a color of its own, so that two that meet can be told apart.
-      spread: Cycle = List.filled_by(length, at => @colors[(arms + at * count / length) % count])
+  if arms == 1 or @colors.size == 1 { return [@colors[0]] }
+  if layouts.as_many_as_fit(@colors, arms) is some(own) { return own }
+  if @colors is [from, to] { return layouts.ramps(from, to, arms) }
 
-      // Leaving colors out mustn't bring together one that the palette has twice.
-      if length == count or not has_alike_neighbors(spread) { return spread }
-      first_few: Cycle = List.filled_by(length, at => @colors[at])
-      if not has_alike_neighbors(first_few) { return first_few }
-    }
-  }
+  // A palette that has a color twice asks for wide arms, and keeps them.
+  bold = layouts.blends(@colors, arms, :bold)
+  if Set.of(@colors).size < @colors.size or not cycles.has_alike_neighbors(bold) { return bold }
 
-  if @colors is [from, to] { ramps(from, to, arms) } else { @blends_kept_apart(arms) }
+  // The shades are so close that a color which replaced a faint blend was the last arm's own.
+  faint = layouts.blends(@colors, arms, :faint)
+  if @has_blend(faint) and not cycles.has_alike_neighbors(faint) { return faint }
+
+  // There are too few shades between them even for faint blends.
+  layouts.taking_turns(@colors, arms)
 }
 
 pub fn Palette.has(self, color: Color) -> Bool { @colors.has(color) }
@@ -106,95 +103,5 @@ pub fn Palette.unblended_cycle_for(self, arms: ArmCount) -> Cycle {
   usual = @cycle_for(arms)
   if not @has_blend(usual) and not @needs_seam(arms) { return usual }
   distinct = Set.of(@colors).keys()
-  if distinct is [first, second] { [first, second] } else { repeats(distinct, arms) }
-}
-
-// Goes through the colors a whole number of times, and skips as few as it takes to come out even.
-// The skips are spread round the head, so the last arm meets the first like any other two.
-fn repeats(distinct: [Color], arms: ArmCount) -> Cycle {
-  require distinct.size > 0
-
-  claim result.size == arms
-  claim every entry in result { entry is some(color) and distinct.has(color) }
-  claim if arms >= 2 and distinct.size >= 3 and distinct.all_distinct(color => color) {
-    cycles.differs_all_round(result)
-  }
-
-  count = distinct.size
-  steps = arms.round_up(count)
-  prove if arms >= 2 and count >= 3 {
-    every place in 0..arms {
-      place * steps / arms % count != (place + 1) % arms * steps / arms % count
-    }
-  } by {
-    prove every place in 0..arms {
-      place * steps / arms % count != (place + 1) % arms * steps / arms % count
-    } by {
-      next_arm_differs(place, arms, count, steps)
-    }
-  }
-
-  List.filled_by(arms, place => distinct[place * steps / arms % count])
-}
-
-// Each arm is at least one color on from the last, and less than a whole lap.
-proof fn next_arm_differs(place: Int, arms: Int, count: Int, steps: Int) {
-  require 0 <= place < arms, arms >= 2, count >= 3
-  require arms <= steps < arms + count, steps % count == 0
-  claim place * steps / arms % count != (place + 1) % arms * steps / arms % count
-
-  spec here = place * steps / arms
-  spec next = (place + 1) * steps / arms
-  prove here < next < here + count
-  prove (place + 1) % arms * steps / arms % count == next % count by { cases place + 1 == arms }
-}
-
-fn has_alike_neighbors(cycle: Cycle) -> Bool {
-  claim result != cycles.differs_all_round(cycle)
-
-  for at, color in cycle {
-    if color == cycle[(at + 1) % cycle.size] { return true }
-  }
-
-  false
-}
-
-// Blends that went from one of two colors to the other and back would pass each shade twice, and
-// give two arms the same one. So these only go one way, and start again about every four arms.
-fn ramps(from: Color, to: Color, arms: ArmCount) -> Cycle {
-  require arms >= 3
-
-  // An odd number of arms is one off four times this, so the two have no factor in common.
-  laps = (arms + 1) / 4
-  List.filled_by(arms, place => shades.mix(from, to, F64(place * laps % arms) / F64(arms - 1)))
-}
-
-// Between close shades, the color that replaces a faint blend can be the last arm's own, so there
-// the faint blends stay. If there are too few shades even for that, the palette's colors take
-// turns. A palette that has a color twice asks for wide arms, and keeps them.
-fn Palette.blends_kept_apart(self, arms: ArmCount) -> Cycle {
-  bold = @blends(arms, least_distance)
-  if Set.of(@colors).size < @colors.size or not has_alike_neighbors(bold) { return bold }
-  faint = @blends(arms, 0.0)
-  if @has_blend(faint) and not has_alike_neighbors(faint) { faint } else { repeats(@colors, arms) }
-}
-
-// The blends go through the palette a whole number of times, so they meet themselves smoothly. One
-// that's within `too_close` of the last arm's color is replaced by a color of the palette's.
-fn Palette.blends(self, arms: ArmCount, too_close: F64) -> Cycle {
-  count = @colors.size
-  fewest_arms_per_lap = 4
-  laps = max(1, arms / max(count, fewest_arms_per_lap))
-  var cycle: Cycle = [@colors[0]], last = @colors[0]
-  for place in 1..arms {
-    progress = place * laps % arms * count
-    at = progress / arms
-    blend = shades.mix(@colors[at], @colors[(at + 1) % count], F64(progress % arms) / F64(arms))
-
-    // Where the palette turns back at a color, the blends on each side of it can look alike.
-    last = if shades.distance(last, blend) > too_close { blend } else { @colors[at] }
-    cycle.push(last)
-  }
-
-  cycle
+  if distinct is [first, second] { [first, second] } else { layouts.taking_turns(distinct, arms) }
 }
