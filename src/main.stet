@@ -134,7 +134,9 @@ pub fn make_output(options: Options) -> Output {
   // No two arms side by side have one enamel, unless she asks for it.
   claim before painting.paint(_, _, colorings, _) {
     every coloring in colorings {
-      if coloring.arms > 1 and options.palette.keeps_arms_apart(options.palette_only) {
+      if coloring.arms > 1
+          and options.palette.has_no_color_twice()
+          and options.palette.colors.size >= (if options.palette_only { 2 } else { 3 }) {
         cycles.differs_all_round(coloring.cycle) or any selected in options.arms {
           selected.arms == coloring.arms and selected.cycle is not none
         }

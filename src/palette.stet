@@ -5,7 +5,7 @@ import ./families { ArmCount }
 import ./layouts
 import ./shades
 
-pub type Palette { colors: List<Color> } where colors.size > 0
+pub type Palette { pub readonly colors: List<Color> } where colors.size > 0
 
 pub const standard: Palette =
   Palette.read("#b8321f,#f0a424,#f7edd3,#0f8b93,#16306b") else panic("these are colors")
@@ -24,6 +24,22 @@ pub Palette is FromText {
   }
 }
 
+pub fn Palette.has(self, color: Color) -> Bool { @colors.has(color) }
+
+// Returns the last color that isn't taken, or the very last if they all are.
+pub fn Palette.last_except(self, is_taken: fn(Color) -> Bool) -> Color {
+  @colors.last_where(color => not is_taken(color)) else @colors[@colors.size - 1]
+}
+
+// Whether a cycle has only the palette's colors, and gaps.
+pub spec fn Palette.has_all(self, cycle: Cycle) -> Bool {
+  every entry in cycle {
+    if entry is some(color) { @colors.has(color) }
+  }
+}
+
+pub spec fn Palette.has_no_color_twice(self) -> Bool { @colors.all_distinct(color => color) }
+
 // Returns the palette's own colors if some of them fit the family, and otherwise blends, as with 13
 // or 89 arms. The layouts are tried from top to bottom.
 pub fn Palette.cycle_for(self, arms: ArmCount) -> Cycle {
@@ -33,7 +49,10 @@ pub fn Palette.cycle_for(self, arms: ArmCount) -> Cycle {
   claim not result.has(none)
 
   // Arms side by side differ, however close the shades are.
-  claim if arms > 1 and @keeps_arms_apart(false) { cycles.differs_all_round(result) }
+  claim if arms > 1 and @colors.size >= 3 and @has_no_color_twice() {
+    cycles.differs_all_round(result)
+  }
+
   claim if @colors.size == 2 and arms % 2 == 0 { result == [@colors[0], @colors[1]] }
 
   if arms == 1 or @colors.size == 1 { return [@colors[0]] }
@@ -52,27 +71,34 @@ pub fn Palette.cycle_for(self, arms: ArmCount) -> Cycle {
   layouts.taking_turns(@colors, arms)
 }
 
-pub fn Palette.has(self, color: Color) -> Bool { @colors.has(color) }
+// Returns the same as `cycle_for`, unless that has a blend. Then the palette's own colors take
+// turns instead. There's no such cycle if they'd need a seam.
+pub fn Palette.unblended_cycle_for(self, arms: ArmCount) -> Cycle? {
+  claim (result is none) == @needs_seam(arms)
 
-// Whether a cycle has only the palette's colors, and gaps.
-pub spec fn Palette.has_all(self, cycle: Cycle) -> Bool {
-  every entry in cycle {
-    if entry is some(color) { @colors.has(color) }
+  // It fits, and every arm has one of the palette's colors.
+  claim if result is some(cycle) {
+    cycle.size > 0 and arms % cycle.size == 0 and @has_all(cycle) and not cycle.has(none)
   }
-}
 
-// Whether the jeweler is promised that arms side by side get different colors from this palette.
-pub spec fn Palette.keeps_arms_apart(self, is_palette_only: Bool) -> Bool {
-  @colors.all_distinct(color => color) and @colors.size >= if is_palette_only { 2 } else { 3 }
-}
+  // A cycle with no blends is kept.
+  claim if result is some(cycle) and @has_all(@cycle_for(arms)) { cycle == @cycle_for(arms) }
 
-// Returns the last color that isn't taken, or the very last if they all are.
-pub fn Palette.last_except(self, is_taken: fn(Color) -> Bool) -> Color {
-  @colors.last_where(color => not is_taken(color)) else @colors[@colors.size - 1]
-}
+  // In any other, arms side by side differ if the palette has two different colors.
+  claim if result is some(cycle) and not @has_all(@cycle_for(arms)) and Set.of(@colors).size >= 2 {
+    cycles.differs_all_round(cycle)
+  }
 
-fn Palette.has_blend(self, cycle: Cycle) -> Bool {
-  cycle.any(entry => entry is some(color) and not @has(color))
+  claim if result is some(cycle) and arms > 1 and @colors.size >= 2 and @has_no_color_twice() {
+    cycles.differs_all_round(cycle)
+  }
+
+  if @needs_seam(arms) { return none }
+  usual = @cycle_for(arms)
+  if not @has_blend(usual) { return usual }
+  distinct = Set.of(@colors).keys()
+  if distinct is [first, second] { return [first, second] }
+  layouts.taking_turns(distinct, arms)
 }
 
 // Whether, with no blends, two colors would have to take turns on an odd number of arms. If one of
@@ -82,26 +108,6 @@ pub fn Palette.needs_seam(self, arms: ArmCount) -> Bool {
   @colors.size == 2 or @has_blend(@cycle_for(arms))
 }
 
-// Returns the same as `cycle_for`, unless that has a blend. Then the palette's own colors take
-// turns instead. Two colors make a cycle of two, even for a family that it doesn't fit.
-pub fn Palette.unblended_cycle_for(self, arms: ArmCount) -> Cycle {
-  claim result.size > 0 and (arms % result.size != 0) == @needs_seam(arms)
-
-  // Every arm has one of the palette's colors.
-  claim @has_all(result) and not result.has(none)
-
-  // A cycle with no blends is kept.
-  claim if @has_all(@cycle_for(arms)) and not @needs_seam(arms) { result == @cycle_for(arms) }
-
-  // In any other, arms side by side differ if the palette has two different colors.
-  claim if not @has_all(@cycle_for(arms)) and Set.of(@colors).size >= 2 {
-    cycles.differs_all_round(result)
-  }
-
-  claim if arms > 1 and @keeps_arms_apart(true) { cycles.differs_all_round(result) }
-
-  usual = @cycle_for(arms)
-  if not @has_blend(usual) and not @needs_seam(arms) { return usual }
-  distinct = Set.of(@colors).keys()
-  if distinct is [first, second] { [first, second] } else { layouts.taking_turns(distinct, arms) }
+fn Palette.has_blend(self, cycle: Cycle) -> Bool {
+  cycle.any(entry => entry is some(color) and not @has(color))
 }

@@ -88,7 +88,8 @@ test "a color that's given twice in a row stays on two arms in a row" {
 
 // Returns the place in the palette of each color in the unblended cycle.
 fn unblended_positions(given: Palette, arms: ArmCount) -> List<Int> {
-  given.unblended_cycle_for(arms).map(entry => {
+  cycle = given.unblended_cycle_for(arms) else panic("it needs no seam")
+  cycle.map(entry => {
     given.colors.find_where(color => entry == color) else panic("it's one of the palette's")
   })
 }
@@ -110,8 +111,11 @@ test "with no blending, a family that had no blends keeps its colors" {
 
 test "with no blending, the palette's colors take turns, and a repeated one counts once" {
   expect unblended_positions(standard, 13) == [0, 1, 2, 3, 4, 0, 1, 3, 4, 0, 1, 2, 3]
-  expect unblended_positions(palette_of("black,white"), 5) == [0, 1]
   expect unblended_positions(palette_of("red,white,#f00,black"), 5) == [0, 1, 3, 0, 1]
+}
+
+test "with no blending, two colors have no cycle for an odd number of arms" {
+  expect palette_of("black,white").unblended_cycle_for(5) is none
 }
 
 test "in place of blends, the colors keep their order, and get even shares of the arms" {
@@ -143,10 +147,12 @@ test "in place of blends, arms side by side differ, and only two colors can fail
   arms: FewArms,
 ) {
   given = palette_of(([first] + others).map(jar => "{jar}").join(","))
-  positions = unblended_positions(given, arms)
   is_kept = given.unblended_cycle_for(arms) == given.cycle_for(arms)
   is_misfit = not is_kept and Set.of(given.colors).size == 2 and arms % 2 == 1
-  expect (arms % positions.size != 0) == is_misfit
+  expect (given.unblended_cycle_for(arms) is none) == is_misfit
+  if is_misfit { return }
+  positions = unblended_positions(given, arms)
+  expect arms % positions.size == 0
   if is_kept { return }
   for at, position in positions { expect position != positions[(at + 1) % positions.size] }
 }

@@ -108,12 +108,11 @@ pub fn colorings(
   claim if succeeds {
     every at, selected in selections {
       if selected.cycle is none {
-        result[at].cycle
-          == if is_palette_only {
-            defaults.unblended_cycle_for(selected.arms)
-          } else {
-            defaults.cycle_for(selected.arms)
-          }
+        if is_palette_only {
+          defaults.unblended_cycle_for(selected.arms) == result[at].cycle
+        } else {
+          defaults.cycle_for(selected.arms) == result[at].cycle
+        }
       }
     }
   }
@@ -136,7 +135,8 @@ pub fn colorings(
     if selections[..at].any(other => other.arms == arms) { fail Refusal.selected_twice(arms) }
     cycle = selected.cycle
       else if is_palette_only {
-        defaults.unblended_cycle_for(arms)
+        // It's refused just as a cycle of those two colors would be.
+        defaults.unblended_cycle_for(arms) else fail Refusal.cycle_does_not_fit(arms, 2)
       } else {
         defaults.cycle_for(arms)
       }
