@@ -5,14 +5,14 @@ import system
 import ./angle { Angle }
 import ./cells
 import ./cycles { Coloring }
+import ./default_families
 import ./enamels
-import ./families { ArmCount }
 import ./growth { Design, FloretCount, Growth }
 import ./painting
 import ./palette { Palette }
 import ./piece { Diameter }
 import ./report
-import ./rings { Ring }
+import ./rings
 import ./scales
 import ./selection { Selection }
 import ./svg
@@ -69,32 +69,6 @@ fn Options.ground_color(self) -> colors.Color {
   @ground else if @palette_only { selection.ground_under(@arms, @palette) } else { default_ground }
 }
 
-// Returns the families to color when none is selected. If two colors don't fit one that leads, the
-// even families replace them all. With no even family, the leading ones stay, and are refused.
-fn Options.default_families(self, all_rings: [Ring]) -> List<ArmCount> {
-  // Each is a family of this head, and is chosen once.
-  claim every arms in result {
-    any ring in all_rings {
-      any family in ring.families { family.arms == arms }
-    }
-  }
-
-  claim every at, arms in result { not result[..at].has(arms) }
-
-  // Two colors fit them all, unless there's no even family.
-  claim every arms in result {
-    if @palette_only and @palette.needs_seam(arms) {
-      result == painting.leading_families(all_rings)
-        and painting.even_families(all_rings).is_empty()
-    }
-  }
-
-  leading = painting.leading_families(all_rings)
-  if not @palette_only or not leading.any(arms => @palette.needs_seam(arms)) { return leading }
-  even = painting.even_families(all_rings)
-  if even.is_empty() { leading } else { even }
-}
-
 Options is cli.Cli {
   florets as "-n --florets N",
   angle as "-a --angle ANGLE",
@@ -119,8 +93,8 @@ pub fn make_output(options: Options) -> Output {
   claim if fails walls.NoRoom(_) { options.wall is not none }
   claim if options.arms.is_empty() and fails selection.Refusal(_) {
     options.palette_only and any rings.find returned all_rings {
-      painting.leading_families(all_rings).any(arms => options.palette.needs_seam(arms))
-        and painting.even_families(all_rings).is_empty()
+      default_families.leading(all_rings).any(arms => options.palette.needs_seam(arms))
+        and default_families.even(all_rings).is_empty()
     }
   }
 
@@ -208,7 +182,9 @@ pub fn make_output(options: Options) -> Output {
   all_rings = rings.find(design, all_cells)
   if options.report { return Output { text: report.describe(design, all_rings) } }
   selections = if options.arms.is_empty() {
-    options.default_families(all_rings).map(arms => Selection { arms })
+    default_families
+      .choose(all_rings, arms => options.palette_only and options.palette.needs_seam(arms))
+      .map(arms => Selection { arms })
   } else {
     options.arms
   }

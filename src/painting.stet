@@ -4,47 +4,6 @@ import ./cycles { Coloring }
 import ./families { ArmCount }
 import ./growth { Design }
 import ./polygon { Polygon }
-import ./rings { Ring }
-
-// Returns the families to color when none is selected, from the center outward: each that leads in
-// two rings or more, and the one that leads at the rim. A family of one arm gives just one color,
-// so the next stands in for it if there is one.
-pub fn leading_families(all_rings: [Ring]) -> List<ArmCount> {
-  // Each is dominant in some ring, and is chosen once.
-  claim every arms in result {
-    any ring in all_rings { ring.dominant().has(arms) }
-  }
-
-  claim every at, arms in result { not result[..at].has(arms) }
-
-  // If the head has any family, one is chosen.
-  claim if all_rings.any(ring => ring.families.size > 0) { result.size > 0 }
-
-  leaders = all_rings.filter_map(ring => {
-    dominant = ring.dominant()
-    if dominant is [1, second] { second } else { dominant.first() }
-  })
-
-  var chosen = List<ArmCount>()
-  for at, arms in leaders {
-    if at + 1 == leaders.size or leaders.count(other => other == arms) >= 2 {
-      chosen.push_unique(arms)
-    }
-  }
-
-  chosen
-}
-
-// Returns the families that dominate some ring and have an even number of arms, smallest first.
-pub fn even_families(all_rings: [Ring]) -> List<ArmCount> {
-  claim every arms: ArmCount {
-    result.has(arms) == (arms % 2 == 0 and any ring in all_rings { ring.dominant().has(arms) })
-  }
-
-  claim every at, arms in result { not result[..at].has(arms) }
-
-  rings.dominant_families(all_rings).filter(arms => arms % 2 == 0)
-}
 
 // Whether a family has a color for this floret. A ribbon has none where its florets don't touch.
 pub spec fn offers_color(coloring: Coloring, floret: Size, cell: Polygon) -> Bool {

@@ -1,12 +1,12 @@
 // With --palette-only, the piece takes no enamel that isn't in the palette.
 import sim
 import server/scenarios { CommandResult, read_file, run_command }
+import ../default_families
 import ../helpers { Job, palette_of, rings_of }
 import ../main {
   Options, bad_option, direction_of, floret_colors, hint, listed_colors, make_output, no_room,
   options_with_room, refusal, warning_line, with_tool,
 }
-import ../painting
 import ../rings { Ring }
 import ../selection { Selection }
 import ../viewer
@@ -17,7 +17,7 @@ fn has_only_odd_choices(options: Options, all_rings: [Ring]) -> Bool {
     return only.cycle is none and only.arms > 1 and only.arms % 2 == 1
   }
 
-  painting.leading_families(all_rings).any(arms => arms > 1)
+  default_families.leading(all_rings).any(arms => arms > 1)
     and all_rings.all(ring => ring.dominant().all(arms => arms % 2 == 1))
 }
 
