@@ -5,23 +5,22 @@ import system
 import ./angle { Angle }
 import ./cells
 import ./cycles { Coloring }
-import ./default_families
 import ./enamels
 import ./growth { Design, FloretCount, Growth }
-import ./painting
+import ./painting { Paint }
 import ./palette { Palette }
 import ./piece { Diameter }
+import ./polygon { Polygon }
 import ./report
 import ./rings
-import ./scales
+import ./scales { Scale }
+import ./scheme { NotInPalette, Refusal, Scheme }
 import ./selection { Selection }
 import ./svg
 import ./template
 import ./walls { Cut, Width }
 
 pub type Opaque = colors.Color where it.alpha() == 255, "must be opaque"
-
-const default_ground = colors.rgb(0x14, 0x1c, 0x33)
 
 // Grows a sunflower head, and draws it as an SVG medallion.
 pub data Options {
@@ -65,8 +64,16 @@ pub fn Options.real_size(self) -> Diameter {
   @diameter else panic("it has a diameter")
 }
 
-fn Options.ground_color(self) -> colors.Color {
-  @ground else if @palette_only { selection.ground_under(@arms, @palette) } else { default_ground }
+fn Options.scheme(self) -> Scheme {
+  // So what's claimed of the scheme is claimed of the options that she gave.
+  claim result.selections == @arms and result.palette == @palette
+  claim result.is_palette_only == @palette_only and result.ground == @ground
+
+  Scheme { selections: @arms, palette: @palette, is_palette_only: @palette_only, ground: @ground }
+}
+
+spec fn Options.has_measures(self, cut: Cut, diameter: Diameter) -> Bool {
+  @wall == cut.wall and (@cutter else 0.5) == cut.cutter and @diameter == diameter
 }
 
 Options is cli.Cli {
@@ -87,126 +94,63 @@ Options is cli.Cli {
 pub data Output { text: Text, hidden: List<Coloring> = [] }
 
 pub fn make_output(options: Options) -> Output {
-  // The jeweler's own selections, ground and walls can be refused. What's chosen for her is refused
-  // only if two colors would leave a seam in a leading family, and no even family dominates a ring.
-  claim if options.report { succeeds }
-  claim if fails walls.NoRoom(_) { options.wall is not none }
-  claim if options.arms.is_empty() and fails selection.Refusal(_) {
-    options.palette_only and any rings.find returned all_rings {
-      default_families.leading(all_rings).any(arms => options.palette.needs_seam(arms))
-        and default_families.even(all_rings).is_empty()
-    }
-  }
+  spec wanted = options.scheme()
 
-  // With --palette-only, nothing is made from a scale whose enamel isn't in her palette.
-  claim before present(made, _) {
-    if options.palette_only {
-      every scale in made { options.palette.has(scale.color) }
-    }
-  }
-
-  // No two arms side by side have one enamel, unless she asks for it.
-  claim before painting.paint(_, _, colorings, _) {
-    every coloring in colorings {
-      if coloring.arms > 1
-          and options.palette.has_no_color_twice()
-          and options.palette.colors.size >= (if options.palette_only { 2 } else { 3 }) {
-        cycles.differs_all_round(coloring.cycle) or any selected in options.arms {
-          selected.arms == coloring.arms and selected.cycle is not none
-        }
-      }
-    }
-  }
-
-  // With --palette-only, no ribbon vanishes into a ground that she didn't choose, unless every
-  // color in her palette is in some ribbon.
-  claim before painting.paint(_, _, colorings, ground) {
-    if options.palette_only and options.ground is none and cycles.has_ribbon_in(colorings, ground) {
-      every color: colors.Color {
-        if options.palette.has(color) { cycles.has_ribbon_in(colorings, color) }
-      }
-    }
-  }
+  // A report is never refused, and has no warnings.
+  claim if options.report { succeeds and result.hidden.is_empty() }
 
   // She's told that a color isn't in her palette just when she gives one, whatever else is wrong.
-  spec is_ground_refused =
-    options.palette_only and options.ground is some(ground) and not options.palette.has(ground)
-  claim (fails selection.NotInPalette)
-    == (options.palette_only
-      and not options.report
-      and (is_ground_refused or not selection.is_in_palette(options.arms, options.palette)))
+  claim (fails NotInPalette) == not (options.report or wanted.stocks_all_given())
 
-  // A wall that she asks for is never left out, and is cut with her own measures.
+  // The families that are chosen for her are refused only if there's no other choice.
+  claim if options.arms.is_empty() and fails Refusal(_) {
+    any rings.find returned all_rings { wanted.has_no_defaults_in(all_rings) }
+  }
+
+  // Nothing is made from a cycle that doesn't fit, or with an enamel that she doesn't stock.
+  claim if succeeds and not options.report { wanted.has_fitting_cycles() }
+  claim before present(made, _) { made.all(scale => wanted.stocks(scale.color)) }
+
+  // No arm vanishes into the next, and no ribbon into the ground, unless she asks for it.
+  claim before painting.paint(_, _, colorings, ground) {
+    wanted.has_arms_apart_in(colorings) and wanted.has_ribbons_apart_from(ground, colorings)
+  }
+
+  // A wall is cut just when she asks for one, with her own measures, once her arms are accepted.
+  claim if fails walls.NoRoom(_) { options.wall is not none }
   claim if succeeds and not options.report { (walls.fit returned _) == (options.wall is not none) }
-
   claim before walls.fit(_, _, cut, diameter) {
-    options.wall == cut.wall
-      and (options.cutter else 0.5) == cut.cutter
-      and options.diameter == diameter
+    options.has_measures(cut, diameter) and Scheme.colorings returned _
   }
 
-  // A refusal of her arms comes before a lack of room.
-  claim before walls.fit(_, _, _, _) { selection.colorings returned _ }
-
-  // Nothing is made from a cycle that doesn't divide its arms.
+  // She's warned of each family that she selects and that colors no floret, and of no other.
+  claim if succeeds { wanted.selects_all(result.hidden) }
   claim if succeeds and not options.report {
-    every selected in options.arms {
-      if selected.cycle is some(cycle) { cycle.size > 0 and selected.arms % cycle.size == 0 }
-    }
+    any painting.paint returned painted { wanted.is_shown_or_hidden(painted, result.hidden) }
   }
 
-  // Only her own selections are warned of, and never with a report.
-  claim if succeeds and (options.report or options.arms.is_empty()) { result.hidden.is_empty() }
-  claim if succeeds {
-    every coloring in result.hidden {
-      any selected in options.arms { selected.arms == coloring.arms }
-    }
-  }
-
-  // Each family that she selects either colors a floret or is hidden, and never both.
-  claim if succeeds and not options.report {
-    any painting.paint returned painted {
-      every selected in options.arms {
-        (any floret in painted { floret.family == selected.arms })
-          != any coloring in result.hidden { coloring.arms == selected.arms }
-      }
-    }
-  }
-
-  if options.palette_only and not options.report {
-    selection.check_colors(options.arms, options.ground_color(), options.palette)
-  }
+  scheme = options.scheme()
+  if not options.report { scheme.check_colors() }
 
   design = Design { florets: options.florets, angle: options.angle, growth: options.growth }
   all_cells = cells.find(design.place_florets())
   all_rings = rings.find(design, all_cells)
   if options.report { return Output { text: report.describe(design, all_rings) } }
-  selections = if options.arms.is_empty() {
-    default_families
-      .choose(all_rings, arms => options.palette_only and options.palette.needs_seam(arms))
-      .map(arms => Selection { arms })
-  } else {
-    options.arms
-  }
 
-  found = all_rings.flat_map(ring => ring.families.map(family => family.arms))
-  colorings =
-    selection.colorings(selections, found, options.palette, options.palette_only, design.angle)
-  painted = painting.paint(design, all_cells, colorings, options.ground_color())
-  scale_colors = painted.map(paint => paint.color)
-  all_scales = if options.wall is some(wall) {
-    cut = Cut { wall, cutter: options.cutter else walls.default_cutter }
-    walls.fit(all_cells, scale_colors, cut, options.real_size())
-  } else {
-    scales.fit(all_cells, scale_colors)
-  }
-
-  text = present(all_scales, options)
-  if options.arms.is_empty() { return Output { text } }
-  Output { text, hidden: painting.hidden(colorings, painted) }
+  colorings = scheme.colorings(all_rings, design.angle)
+  painted = painting.paint(design, all_cells, colorings, scheme.ground_color())
+  all_scales = fit_scales(all_cells, painted, options)
+  Output { text: present(all_scales, options), hidden: scheme.hidden(colorings, painted) }
 }
 
-fn present(all_scales: [scales.Scale], options: Options) -> Text {
+fn fit_scales(all_cells: [Polygon], painted: [Paint], options: Options) -> List<Scale> {
+  scale_colors = painted.map(paint => paint.color)
+  wall = options.wall else return scales.fit(all_cells, scale_colors)
+  cut = Cut { wall, cutter: options.cutter else walls.default_cutter }
+  walls.fit(all_cells, scale_colors, cut, options.real_size())
+}
+
+fn present(all_scales: [Scale], options: Options) -> Text {
   if options.template { return template.draw(all_scales, options.real_size()).xml() }
   if options.enamels { return enamels.describe(all_scales, options.real_size()) }
   has_walls = options.wall is not none
@@ -248,8 +192,8 @@ fn main() -> u8 {
   options = cli.read<Options>("medallion") catch e { return report_bad_option(e) }
   output = make_output(options) catch refusal {
     message = match refusal {
-      selection.NotInPalette(reason) => reason.message()
-      selection.Refusal(reason) => reason.message()
+      NotInPalette(reason) => reason.message()
+      Refusal(reason) => reason.message()
       walls.NoRoom(reason) => reason.message()
     }
 
