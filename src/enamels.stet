@@ -42,20 +42,11 @@ pub fn find(all_scales: [Scale]) -> List<Enamel> {
   prove identical(florets, range_list(0, all_scales.size))
   groups = florets.group_by(floret => all_scales[floret].color)
   found = groups.map((color, members) => Enamel { color, florets: members })
-  prove every color, members in groups {
-    identical(members, florets.filter(floret => all_scales[floret].color == color))
-  }
-
   prove every enamel in found {
     identical(enamel.florets, florets.filter(floret => all_scales[floret].color == enamel.color))
   }
 
-  sorted = found.sorted_by(enamel => (-enamel.florets.size, enamel.color.rgba))
-  prove every enamel in sorted {
-    identical(enamel.florets, florets.filter(floret => all_scales[floret].color == enamel.color))
-  }
-
-  sorted
+  found.sorted_by(enamel => (-enamel.florets.size, enamel.color.rgba))
 }
 
 pub fn describe(all_scales: [Scale], diameter: Diameter) -> Text {

@@ -74,16 +74,12 @@ pub fn taking_turns(distinct: [Color], arms: ArmCount) -> Cycle {
 
   count = distinct.size
   steps = arms.round_up(count)
-  prove if arms >= 2 and count >= 3 {
-    every place in 0..arms {
+  prove every place in 0..arms {
+    if arms >= 2 and count >= 3 {
       place * steps / arms % count != (place + 1) % arms * steps / arms % count
     }
   } by {
-    prove every place in 0..arms {
-      place * steps / arms % count != (place + 1) % arms * steps / arms % count
-    } by {
-      next_arm_differs(place, arms, count, steps)
-    }
+    if arms >= 2 and count >= 3 { next_arm_differs(place, arms, count, steps) }
   }
 
   List.filled_by(arms, place => distinct[place * steps / arms % count])
