@@ -47,6 +47,8 @@ pub data Options {
 }
   where [report, template, enamels].count(is_given => is_given) <= 1,
     "only one of --report, --template and --enamels may be given",
+    // The first rule that fails gives the message. So a cutter that lacks both a wall and a
+    // diameter is told of both at once, and one that lacks only the wall gets the shorter message.
     report or cutter is none or wall is not none or is_real_size(diameter),
     "--cutter needs --wall, and a --diameter from 1 to 1000",
     report or cutter is none or wall is not none, "--cutter needs --wall",

@@ -68,7 +68,9 @@ fn end_of_ring(design: Design, first: Size) -> Size {
   inner = design.radius_around(F64(first))
   if 1.0 - inner < 1.5 * design.narrowest_width(first, design.florets - 1) { return design.florets }
 
-  // The rim is too far, so the last floret is left out, even if its center is near enough.
+  // The rim is too far, so the last floret is left out, even if its center is near enough. That
+  // only matters in a head of two florets with a growth of about 6.1 to 8.3. There both centers are
+  // within the first one's width, but a ring that held both would be up to 1.72 widths wide.
   var end = first + 1
   while end < design.florets - 1
       and design.radius_around(F64(end) + 0.5) < inner + design.narrowest_width(first, end) {
