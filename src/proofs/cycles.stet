@@ -92,9 +92,10 @@ proof fn same_place_is_same_arm(coloring: Coloring, floret: Size, other: Size) {
   }
 
   // So they have one heading, which puts them on one curve.
-  place_is_near_curve(coloring, floret)
-  place_is_near_curve(coloring, other)
-  prove coloring.curve_of(floret) == coloring.curve_of(other)
+  prove coloring.curve_of(floret) == coloring.curve_of(other) by {
+    place_is_near_curve(coloring, floret)
+    place_is_near_curve(coloring, other)
+  }
 }
 
 // Two arms with the same bearing are at least a whole round of the curves apart.
