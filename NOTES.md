@@ -101,5 +101,5 @@
 - A family colors a scale when the scale takes its color from that family, and one scale is enough.
   It doesn't count that another family, or the ground, has the same color.
 - Each family in `--arms` that colors no scale gets one warning, in the order given. It suggests a
-  gap only if the cycle has none. If I send both streams to one place, as with `2>&1`, the warnings
-  follow the end of the output.
+  gap only if the cycle has none. The families that are colored by default get no warning. If I send
+  both streams to one place, as with `2>&1`, the warnings follow the end of the output.
